@@ -1,0 +1,208 @@
+// The lights at one intersection. Every Timing is safe, so the search may propose anything it
+// likes.
+//
+// A cycle has two halves, the avenue's and then the side street's. Within a half, each heading
+// takes turns with the oncoming left turn, which may go first or last:
+//
+//     oncoming left turn   ======
+//     straight ahead                ==========================
+//     crosswalk on right            ============
+//     right turn                                  ============
+//
+// Each green is followed by the clearance, which is the yellow and all-red time.
+import ./compass { Heading, Side, Signal, Turn }
+
+pub const max_cycle = 600
+
+pub type Cycle = Int where 1 <= it <= max_cycle
+pub type Duty = Int where 1 <= it <= max_cycle
+
+// What every timing of an intersection has to allow for. Times are in seconds.
+pub data Needs {
+  clearance: Duty,
+  min_green: Duty,
+  to_cross_avenue: Duty,
+  to_cross_street: Duty,
+  is_used: [[Bool; 3]; 4],  // By heading and turn. A movement that nobody makes gets no green.
+}
+
+pub fn Needs.uses(self, heading: Heading, turn: Turn) -> Bool { @is_used[Int(heading)][Int(turn)] }
+
+// How long it takes to cross on foot beside this traffic.
+fn Needs.walk_beside(self, heading: Heading) -> Int {
+  if heading.is_on_avenue() { @to_cross_street } else { @to_cross_avenue }
+}
+
+fn Needs.shortest_through(self, heading: Heading) -> Int {
+  if @uses(heading, :right) { return @walk_beside(heading) + @clearance + @min_green }
+  max(@walk_beside(heading), @min_green)
+}
+
+// The least time in which a heading and the oncoming left turn can both be served.
+fn Needs.shortest_pair(self, heading: Heading) -> Int {
+  left = if @uses(heading.opposite(), :left) { @min_green + @clearance } else { 0 }
+  left + @shortest_through(heading) + @clearance
+}
+
+fn Needs.shortest_half(self, heading: Heading) -> Int {
+  max(@shortest_pair(heading), @shortest_pair(heading.opposite()))
+}
+
+pub fn Needs.shortest_cycle(self) -> Int {
+  @shortest_half(:eastbound) + @shortest_half(:northbound)
+}
+
+// The longest green for a left turn that still leaves the oncoming traffic its minimum.
+fn Needs.longest_left(self, heading: Heading, half: Int) -> Int {
+  half - @shortest_through(heading.opposite()) - 2 * @clearance
+}
+
+pub data LeftTurn { seconds: Int, goes_last: Bool }
+
+// What the search may vary. `offset` is when the avenue's half starts, on the clock that all the
+// intersections share.
+pub data Choice { offset: Int, avenue_half: Int, lefts: [LeftTurn; 4] }
+
+fn Choice.half(self, cycle: Cycle, heading: Heading) -> Int {
+  if heading.is_on_avenue() { @avenue_half } else { cycle - @avenue_half }
+}
+
+spec fn left_fits(needs: Needs, left: LeftTurn, heading: Heading, half: Int) -> Bool {
+  if needs.uses(heading, :left) {
+    needs.min_green <= left.seconds <= needs.longest_left(heading, half)
+  } else {
+    left.seconds == 0
+  }
+}
+
+pub type Timing {
+  pub readonly needs: Needs,
+  pub readonly cycle: Cycle,
+  pub readonly choice: Choice,
+}
+  claim 0 <= @choice.offset < @cycle
+  claim @needs.shortest_half(:eastbound) <= @choice.avenue_half
+  claim @choice.avenue_half <= @cycle - @needs.shortest_half(:northbound)
+  claim every heading: Heading {
+    left_fits(@needs, @choice.lefts[Int(heading)], heading, @choice.half(@cycle, heading))
+  }
+
+// Returns the safe timing that's nearest to what was wished for.
+pub fn Timing.nearest(needs: Needs, cycle: Cycle, wish: Choice) -> Timing {
+  require needs.shortest_cycle() <= cycle
+  claim result.needs == needs and result.cycle == cycle
+
+  avenue_half = wish.avenue_half.clamp(
+    needs.shortest_half(:eastbound),
+    cycle - needs.shortest_half(:northbound),
+  )
+  lefts = [
+    nearest_left(needs, wish, :eastbound, avenue_half),
+    nearest_left(needs, wish, :westbound, avenue_half),
+    nearest_left(needs, wish, :northbound, cycle - avenue_half),
+    nearest_left(needs, wish, :southbound, cycle - avenue_half),
+  ]
+  offset = wish.offset.floor_mod(cycle)
+  Timing { needs, cycle, choice: Choice { offset, avenue_half, lefts } }
+}
+
+fn nearest_left(needs: Needs, wish: Choice, heading: Heading, half: Int) -> LeftTurn {
+  if not needs.uses(heading, :left) { return LeftTurn { seconds: 0, goes_last: false } }
+  left = wish.lefts[Int(heading)]
+  LeftTurn {
+    ..left,
+    seconds: left.seconds.clamp(needs.min_green, needs.longest_left(heading, half)),
+  }
+}
+
+// A green that comes once in each cycle. It may run on past the cycle's end, into the next.
+pub data Green { start: Int, seconds: Int }
+
+// Returns when a signal is green, on the clock that all the intersections share.
+pub fn Timing.green(self, signal: Signal) -> Green {
+  claim 0 <= result.start < @cycle and 0 <= result.seconds < @cycle
+
+  local = @local_green(signal)
+  Green { ..local, start: (local.start + @choice.offset) % @cycle }
+}
+
+pub fn Timing.is_green(self, signal: Signal, second: Size) -> Bool {
+  green = @green(signal)
+  (second - green.start).floor_mod(@cycle) < green.seconds
+}
+
+// These greens are counted from the start of the avenue's half, so none of them wraps around.
+fn Timing.local_green(self, signal: Signal) -> Green {
+  match signal {
+    :vehicles(heading, turn) if not @needs.uses(heading, turn) => Green { start: 0, seconds: 0 }
+    :vehicles(heading, :left) => @left_green(heading)
+    :vehicles(heading, :through) => @through_green(heading)
+    :vehicles(heading, :right) => {
+      through = @through_green(heading)
+      held = @needs.walk_beside(heading) + @needs.clearance
+      Green { start: through.start + held, seconds: through.seconds - held }
+    }
+    :walkers(side) => {
+      heading = side.traffic_beside()
+      through = @through_green(heading)
+      if not @needs.uses(heading, :right) { return through }
+      Green { ..through, seconds: @needs.walk_beside(heading) }
+    }
+  }
+}
+
+fn Timing.half_start(self, heading: Heading) -> Int {
+  if heading.is_on_avenue() { 0 } else { @choice.avenue_half }
+}
+
+fn Timing.left_green(self, heading: Heading) -> Green {
+  left = @choice.lefts[Int(heading)]
+  spare = @choice.half(@cycle, heading) - left.seconds - @needs.clearance
+  Green {
+    start: @half_start(heading) + if left.goes_last { spare } else { 0 },
+    seconds: left.seconds,
+  }
+}
+
+fn Timing.through_green(self, heading: Heading) -> Green {
+  oncoming = @choice.lefts[Int(heading.opposite())]
+  taken = if oncoming.seconds > 0 { oncoming.seconds + @needs.clearance } else { 0 }
+  Green {
+    start: @half_start(heading) + if oncoming.goes_last { 0 } else { taken },
+    seconds: @choice.half(@cycle, heading) - taken - @needs.clearance,
+  }
+}
+
+// Conflicting signals are never green together, and nor is one green until the other has been red
+// for the whole clearance.
+pub proof fn conflicts_are_kept_apart(
+  timing: Timing,
+  a: Signal,
+  b: Signal,
+  now: Size,
+  later: Size,
+) {
+  require compass.conflicts(a, b), now <= later <= now + timing.needs.clearance
+  claim not (timing.is_green(a, now) and timing.is_green(b, later))
+}
+
+// Each crosswalk stays green for as long as it takes to cross, in every cycle.
+pub proof fn walkers_get_their_time(timing: Timing, side: Side, cycles: u32, step: Size) {
+  require step
+    < if side is :east | :west {
+      timing.needs.to_cross_avenue
+    } else {
+      timing.needs.to_cross_street
+    }
+
+  claim timing.is_green(
+    :walkers(side),
+    cycles * timing.cycle + timing.green(:walkers(side)).start + step,
+  )
+}
+
+// Nobody is left at a light that never changes.
+pub proof fn drivers_get_a_green(timing: Timing, heading: Heading, turn: Turn) {
+  require timing.needs.uses(heading, turn)
+  claim timing.green(:vehicles(heading, turn)).seconds >= timing.needs.min_green
+}

@@ -1,0 +1,56 @@
+fn busy_corner() -> Needs {
+  Needs {
+    clearance: 4,
+    min_green: 5,
+    to_cross_avenue: 20,
+    to_cross_street: 10,
+    is_used: [[true; 3]; 4],
+  }
+}
+
+fn choice(offset: Int, avenue_half: Int, left: Int, goes_last: Bool) -> Choice {
+  Choice { offset, avenue_half, lefts: [LeftTurn { seconds: left, goes_last }; 4] }
+}
+
+test "the shortest cycle has every minimum and every clearance" {
+  expect busy_corner().shortest_cycle() == (5 + 4 + 10 + 4 + 5 + 4) + (5 + 4 + 20 + 4 + 5 + 4)
+  no_turns = Needs { ..busy_corner(), is_used: [[false, true, false]; 4] }
+  expect no_turns.shortest_cycle() == 10 + 4 + 20 + 4
+}
+
+test "a left turn goes first, and a right turn waits for the crosswalk" {
+  timing = Timing.nearest(busy_corner(), 100, choice(0, 55, 8, false))
+  expect timing.green(:vehicles(:westbound, :left)) == Green { start: 0, seconds: 8 }
+  expect timing.green(:vehicles(:eastbound, :through)) == Green { start: 12, seconds: 39 }
+  expect timing.green(:walkers(:south)) == Green { start: 12, seconds: 10 }
+  expect timing.green(:vehicles(:eastbound, :right)) == Green { start: 26, seconds: 25 }
+  expect timing.green(:walkers(:east)) == Green { start: 67, seconds: 20 }
+}
+
+test "a left turn may go last, and a green may run into the next cycle" {
+  timing = Timing.nearest(busy_corner(), 100, choice(-10, 55, 8, true))
+  expect timing.green(:vehicles(:eastbound, :through)) == Green { start: 90, seconds: 39 }
+  expect timing.green(:vehicles(:westbound, :left)) == Green { start: 33, seconds: 8 }
+  expect [89, 90, 128, 129].map(second => timing.is_green(:vehicles(:eastbound, :through), second))
+    == [false, true, true, false]
+}
+
+test "a wish that would squeeze a crosswalk is cut back" {
+  timing = Timing.nearest(busy_corner(), 100, choice(0, 95, 90, false))
+  expect timing.choice.avenue_half == 58
+  expect timing.choice.lefts.map(left => left.seconds) == [31, 31, 5, 5]
+}
+
+test "a turn that nobody makes gives its time to the others" {
+  needs = Needs { ..busy_corner(), is_used: [[false, true, false]; 4] }
+  timing = Timing.nearest(needs, 100, choice(0, 55, 8, false))
+  expect timing.green(:vehicles(:westbound, :left)).seconds == 0
+  expect timing.green(:vehicles(:eastbound, :through)) == Green { start: 0, seconds: 51 }
+  expect timing.green(:walkers(:south)) == Green { start: 0, seconds: 51 }
+}
+
+test "a safe choice is left as it is" (wish: Choice, is_used: [[Bool; 3]; 4], spare: u8) {
+  needs = Needs { ..busy_corner(), is_used }
+  timing = Timing.nearest(needs, needs.shortest_cycle() + spare, wish)
+  expect Timing.nearest(needs, timing.cycle, timing.choice) == timing
+}
