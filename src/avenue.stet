@@ -1,0 +1,104 @@
+// An avenue, as the planning office describes it.
+import ./compass { Heading, Turn }
+import ./timing { Cycle, Duty, Needs }
+
+// Seconds since midnight.
+pub type TimeOfDay = Int where 0 <= it <= 24 * 3600
+
+pub type Percent = Int where 0 <= it <= 100
+pub type Lanes = Int where 1 <= it <= 8
+pub type Speed = Int where 20 <= it <= 120  // In km/h.
+pub type Meters = Int where 1 <= it <= 100_000
+pub type PerHour = Int where 0 <= it <= 40_000
+pub type Saturation = Int where 600 <= it <= 2400  // Vehicles per hour of green, in one lane.
+
+// The traffic that comes up to an intersection from one side.
+pub data Approach {
+  lanes: Lanes,
+  bay_meters: Meters,
+  // By turn. They add up to 100, unless no traffic comes from this side, and then they're all 0.
+  shares: [Percent; 3],
+  // One for each period, if traffic enters here. It's empty if traffic comes from a block.
+  arrivals: List<PerHour>,
+}
+
+pub fn Approach.share(self, turn: Turn) -> Percent { @shares[Int(turn)] }
+
+pub fn Approach.has_traffic(self) -> Bool { @shares.any(share => share > 0) }
+
+pub data Intersection {
+  name: Text,
+  to_cross_avenue: Duty,
+  to_cross_street: Duty,
+  approaches: List<Approach>,  // By heading.
+}
+
+pub data Settings {
+  speed: Speed = 50,
+  lanes: Lanes = 2,
+  saturation: Saturation = 1800,
+  clearance: Duty = 4,
+  min_green: Duty = 5,
+  shortest_cycle: Cycle = 40,
+  longest_cycle: Cycle = 180,
+}
+
+pub data Avenue {
+  settings: Settings,
+  times: List<TimeOfDay>,             // Period i runs from times[i] until times[i + 1].
+  intersections: List<Intersection>,  // From west to east.
+  blocks: List<Meters>,               // Block i joins intersections i and i + 1.
+}
+
+pub fn Avenue.approach(self, intersection: Size, heading: Heading) -> read Approach {
+  @intersections[intersection].approaches[Int(heading)]
+}
+
+// Returns the block that leads up to an approach, or none if traffic enters there from outside.
+pub fn Avenue.block_behind(self, intersection: Size, heading: Heading) -> Meters? {
+  match heading {
+    :eastbound => @blocks.get(intersection - 1)
+    :westbound => @blocks.get(intersection)
+    :northbound | :southbound => none
+  }
+}
+
+pub fn Avenue.needs(self, intersection: Size) -> Needs {
+  site = @intersections[intersection]
+  var is_used = [[false; 3]; 4]
+  for heading in 0..4 {
+    for turn in 0..3 {
+      is_used[heading][turn] = site.approaches[heading].shares[turn] > 0
+    }
+  }
+
+  Needs {
+    clearance: @settings.clearance,
+    min_green: @settings.min_green,
+    to_cross_avenue: site.to_cross_avenue,
+    to_cross_street: site.to_cross_street,
+    is_used,
+  }
+}
+
+// The shortest cycle that the office allows and that every intersection can run.
+pub fn Avenue.shortest_cycle(self) -> Int {
+  var shortest: Int = @settings.shortest_cycle
+  for i in 0..@intersections.size { shortest = max(shortest, @needs(i).shortest_cycle()) }
+  shortest
+}
+
+// Reads a time such as 7:30 or 16:05. The day ends at 24:00.
+pub fn parse_time(text: Str) -> TimeOfDay? {
+  (before, after) = text.cut(':')
+  digits = try after
+  if before.size > 2 or digits.size != 2 { return none }
+  hours = Int(try before.parse_digits(10))
+  minutes = Int(try digits.parse_digits(10))
+  if minutes >= 60 { return none }
+  TimeOfDay.of(hours * 3600 + minutes * 60)
+}
+
+pub fn time_text(time: TimeOfDay) -> Text {
+  "{(time / 3600).zero_pad(2)}:{(time / 60 % 60).zero_pad(2)}"
+}
