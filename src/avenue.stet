@@ -81,6 +81,8 @@ pub fn Avenue.needs(self, intersection: Size) -> Needs {
   }
 }
 
+pub fn Avenue.all_needs(self) -> List<Needs> { List.filled_by(@intersections.size, i => @needs(i)) }
+
 // The shortest cycle that the office allows and that every intersection can run.
 pub fn Avenue.shortest_cycle(self) -> Int {
   var shortest: Int = @settings.shortest_cycle

@@ -67,6 +67,9 @@ pub fn Way.length(self) -> Int {
   (@trunk.last - @trunk.first + 1) + 1 + (bay.last - bay.first + 1)
 }
 
+// An approach's cells are all together, from the trunk's first to this one.
+pub fn Way.last_cell(self) -> Size { @bays[2].cells.last }
+
 pub data Period {
   start: TimeOfDay,
   end: TimeOfDay,

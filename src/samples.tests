@@ -2,7 +2,9 @@
 import random
 import ./avenue { Avenue }
 import ./compass { Heading }
+import ./plan { Plan }
 import ./reader
+import ./timing { Choice, LeftTurn }
 
 // Two intersections, with traffic only on the avenue and no turns. At 36 km/h a cell is 10 m long.
 pub fn straight_pair(block: Int, hourly: Int, until: Str) -> Avenue {
@@ -60,6 +62,28 @@ fn random_approach(edit rng: random.Rng, speed: Int, is_entrance: Bool) -> Text 
   if not is_entrance { return options }
   rates = [0, 1, 300, 1700, 40_000]
   "{options} arrivals {pick(edit rng, rates)} {pick(edit rng, rates)}"
+}
+
+pub fn random_plan(edit rng: random.Rng, avenue: Avenue) -> Plan {
+  cycle = rng.between(avenue.shortest_cycle(), avenue.settings.longest_cycle)
+  var wishes = List<Choice>()
+  for _ in avenue.intersections {
+    var lefts = [LeftTurn { seconds: 0, goes_last: false }; 4]
+    for edit left in lefts {
+      left = LeftTurn { seconds: rng.below(20), goes_last: rng.chance(0.5) }
+    }
+
+    wishes.push(Choice { offset: rng.below(cycle), avenue_half: rng.below(cycle), lefts })
+  }
+
+  Plan.nearest(avenue.all_needs(), cycle, wishes)
+}
+
+// A plan for an avenue without left turns, from each intersection's offset and avenue half.
+pub fn simple_plan(avenue: Avenue, cycle: Int, timings: [(Int, Int)]) -> Plan {
+  lefts = [LeftTurn { seconds: 0, goes_last: false }; 4]
+  wishes = timings.map(((offset, avenue_half)) => Choice { offset, avenue_half, lefts })
+  Plan.nearest(avenue.all_needs(), cycle, wishes)
 }
 
 fn pick(edit rng: random.Rng, choices: [Int]) -> Int { choices[rng.below(choices.size)] }

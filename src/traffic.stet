@@ -1,0 +1,171 @@
+// Runs the avenue under one plan, in the plainest way. This defines what a plan's delay is.
+//
+// All amounts are in parts of a vehicle, and delays are in parts times seconds.
+import ./avenue { PerHour }
+import ./compass { Turn }
+import ./plan { Plan }
+import ./road { Bay, Road, Shape, Share, Stretch, Way, whole_share }
+
+pub type Traffic {
+  pub readonly cells: List<Size>,
+  pub readonly arrived: Size,
+  pub readonly departed: Size,
+
+  // These are by Way.
+  pub readonly waiting: List<Size>,  // What has arrived, but has had no room to enter.
+  pub readonly served: List<Size>,   // What has crossed the stop line.
+  pub readonly delay_outside: List<Size>,
+  pub readonly delay_on_road: List<Size>,
+}
+  // Vehicles never appear or vanish.
+  claim @waiting.sum() + @cells.sum() + @departed == @arrived
+
+pub fn Traffic.empty(road: Road) -> Traffic {
+  claim result.arrived == 0
+
+  zeros: List<Size> = List.filled(road.ways.size, 0)
+  Traffic {
+    cells: List.filled(road.cell_count, 0),
+    arrived: 0,
+    departed: 0,
+    waiting: zeros,
+    served: zeros,
+    delay_outside: zeros,
+    delay_on_road: zeros,
+  }
+}
+
+pub fn Traffic.delay(self) -> Int {
+  claim result == @delay_outside.sum() + @delay_on_road.sum()
+
+  @delay_outside.sum() + @delay_on_road.sum()
+}
+
+// Runs every period, starting from an empty road. After each second, `watch` gets its number.
+pub fn run(road: Road, plan: Plan, watch: fn(Size, Traffic)) -> Traffic {
+  var traffic = Traffic.empty(road)
+  for period in road.periods {
+    for time in period.start..period.end {
+      second = time - road.start()
+      traffic.step(road, plan, second, period.arrivals)
+      watch(second, traffic)
+    }
+  }
+
+  traffic
+}
+
+// If it goes to no cell, it leaves the avenue.
+type Move { from: Size, to: Size?, amount: Size }
+
+// Every move is decided from how the cells stood as the second began.
+fn Traffic.step(edit self, road: Road, plan: Plan, second: Size, arrivals: [PerHour]) {
+  require arrivals.size == @waiting.size, road.ways.size == @waiting.size
+  claim @arrived == old @arrived + arrivals.sum()
+
+  // Whatever is left waiting to enter adds this second to the delay.
+  claim @delay_outside.sum() == old @delay_outside.sum() + @waiting.sum()
+
+  before = copy @cells
+  var moves = List<Move>()
+  for i, way in road.ways {
+    invariant @waiting.size == road.ways.size
+    invariant @waiting.sum() + @cells.sum() + @departed == @arrived
+    invariant @arrived == old @arrived + arrivals[..i].sum()
+    invariant @delay_outside.sum() == old @delay_outside.sum() + @waiting[..i].sum()
+
+    @arrived += arrivals[i]
+    @waiting[i] += arrivals[i]
+    entering = min(@waiting[i], room(way.trunk.shape, before[way.trunk.first]))
+    @waiting[i] -= entering
+    @cells[way.trunk.first] += entering
+    @delay_outside[i] += @waiting[i]
+
+    moves.clear()
+    add_moves(edit moves, before, way)
+    for turn in Turn.all {
+      if not plan.timings[way.intersection].is_green(:vehicles(way.heading, turn), second) {
+        continue
+      }
+
+      crossing = cross_stop_line(before, road, way.bays[Int(turn)])
+      @served[i] += crossing.amount
+      moves.push(crossing)
+    }
+
+    // Traffic is delayed by each second in which it doesn't move.
+    @delay_on_road[i] += before[way.trunk.first..=way.last_cell()].sum()
+      - moves.sum(move => move.amount)
+    @departed += apply(edit @cells, moves)
+  }
+}
+
+// Returns how much left the avenue.
+fn apply(edit cells: [Size], moves: [Move]) -> Size {
+  claim cells.sum() + result == (old cells).sum()
+
+  var departed: Size = 0
+  for move in moves {
+    cells[move.from] -= move.amount
+    if move.to is some(to) { cells[to] += move.amount } else { departed += move.amount }
+  }
+
+  departed
+}
+
+// Adds the moves that don't depend on a light.
+fn add_moves(edit moves: List<Move>, cells: [Size], way: Way) {
+  add_moves_along(edit moves, cells, way.trunk)
+
+  in_fork = cells[way.fork..way.fork + 3].sum()
+  forking = min(cells[way.trunk.last], room(way.trunk.shape, in_fork))
+  for turn, amount in split(forking, way.left_share, way.right_share) {
+    moves.push(Move { from: way.trunk.last, to: way.fork + turn, amount })
+  }
+
+  for turn, bay in way.bays {
+    moves.push(move_into(bay.cells.first, bay.cells.shape, way.fork + turn, cells))
+    add_moves_along(edit moves, cells, bay.cells)
+  }
+}
+
+fn add_moves_along(edit moves: List<Move>, cells: [Size], stretch: Stretch) {
+  for from in stretch.first..stretch.last {
+    moves.push(move_into(from + 1, stretch.shape, from, cells))
+  }
+}
+
+fn move_into(to: Size, shape: Shape, from: Size, cells: [Size]) -> Move {
+  Move { from, to, amount: min(cells[from], room(shape, cells[to])) }
+}
+
+// Movements that lead to the same block conflict, so the one that's green has all of its room.
+fn cross_stop_line(cells: [Size], road: Road, bay: Bay) -> Move {
+  from = bay.cells.last
+  ready = min(cells[from], bay.cells.shape.passes)
+  next = bay.leads_to else return Move { from, to: none, amount: ready }
+  trunk = road.ways[next].trunk
+  Move { from, to: trunk.first, amount: min(ready, room(trunk.shape, cells[trunk.first])) }
+}
+
+// How much may enter a cell in one second. It panics if the cell is already overfull.
+fn room(shape: Shape, held: Size) -> Size {
+  require held <= shape.holds
+  claim held + result <= shape.holds and result <= shape.passes
+
+  min(((shape.holds - held) * shape.wave) >> 16, shape.passes)
+}
+
+// Divides traffic among the turns. What's rounded off a turn goes straight on.
+fn split(amount: Size, left_share: Share, right_share: Share) -> [Size; 3] {
+  claim result[0] + result[1] + result[2] == amount
+
+  // Nothing goes to a movement that has no share, since it would never get a green.
+  claim if left_share == 0 { result[0] == 0 }
+  claim if right_share == 0 { result[2] == 0 }
+  claim if left_share == whole_share or right_share == whole_share { result[1] == 0 }
+
+  left = amount * left_share / whole_share
+  right = (amount - left) * right_share / whole_share
+  [left, amount - left - right, right]
+}
