@@ -42,8 +42,11 @@ fn Shape.of(millimeters: Int, lanes: Int, saturation: Int) -> Shape {
 // The cells from `first` to `last`, both included, in the order that traffic crosses them.
 pub data Stretch { first: Size, last: Size, shape: Shape } where first <= last
 
+pub fn Stretch.size(self) -> Int { @last - @first + 1 }
+
 pub data Bay {
   cells: Stretch,
+  is_used: Bool,    // If not, no traffic ever reaches it.
   leads_to: Size?,  // The next Way, or none if this traffic leaves the avenue.
 }
 
@@ -62,10 +65,7 @@ pub data Way {
 }
 
 // How many cells a vehicle crosses on this approach, whichever way it turns.
-pub fn Way.length(self) -> Int {
-  bay = @bays[0].cells
-  (@trunk.last - @trunk.first + 1) + 1 + (bay.last - bay.first + 1)
-}
+pub fn Way.length(self) -> Int { @trunk.size() + 1 + @bays[0].cells.size() }
 
 // An approach's cells are all together, from the trunk's first to this one.
 pub fn Way.last_cell(self) -> Size { @bays[2].cells.last }
@@ -111,10 +111,11 @@ fn Road.add_way(edit self, avenue: Avenue, intersection: Size, heading: Heading)
 
   trunk = @add_cells(trunk_cells, wide)
   fork = @add_cells(3, wide).first
-  var bays = [Bay { cells: trunk, leads_to: none }; 3]
+  var bays = [Bay { cells: trunk, is_used: false, leads_to: none }; 3]
   for turn in Turn.all {
     bays[Int(turn)] = Bay {
       cells: @add_cells(bay_cells, if turn is :through { wide } else { narrow }),
+      is_used: approach.share(turn) > 0,
       leads_to: next_way(avenue.intersections.size, intersection, heading.after(turn)),
     }
   }

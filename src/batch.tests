@@ -1,0 +1,27 @@
+import random
+import ./samples
+import ./traffic
+
+fn plain_delays(road: Road, plans: [Plan]) -> List<Int> {
+  plans.map(plan => traffic.run(road, plan, (_, _) => {}).delay())
+}
+
+test "each lane gets the delay of a plain run" (seed: u32) {
+  set_time_limit(120s)
+  var rng = random.new(seed)
+  avenue = samples.random_avenue(edit rng)
+  road = Road.of(avenue)
+  plans = List.filled_by(3, _ => samples.random_plan(edit rng, avenue))
+  expect delays(road, plans) == plain_delays(road, plans)
+}
+
+test "plans keep their order across batches, and a batch needn't be full" {
+  avenue = samples.straight_pair(100, 900, "0:02")
+  road = Road.of(avenue)
+  plans =
+    List.filled_by(2 * width + 1, i => samples.simple_plan(avenue, 40 + i, [(0, 25), (i, 25)]))
+  found = delays(road, plans)
+  expect found == plain_delays(road, plans)
+  expect Set.of(found).size > width
+  expect delays(road, []).is_empty()
+}
