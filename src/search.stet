@@ -1,0 +1,216 @@
+// Improves plans in rounds. Each round varies and mixes the best plans so far, runs them all, and
+// keeps the best of the old and the new.
+import random
+import ./avenue { Avenue }
+import ./batch
+import ./compass { Heading, Signal }
+import ./guess { Loads, Wave }
+import ./plan { Plan }
+import ./road { Road, rounded_ratio }
+import ./timing { Choice, Cycle, Needs }
+
+const max_survivors = 48
+
+// How different the survivors have to be at first, in seconds for each intersection. Without this,
+// they all become copies of one early winner, and the result can be a fifth worse.
+const first_spacing = 16
+
+pub type Count = Int where 1 <= it <= 1_000_000
+
+pub data Effort { rounds: Count, plans_per_round: Count, seed: Int }
+
+pub data Scored { plan: Plan, delay: Int }
+
+pub type Search {
+  effort: Effort,
+  road: Road,
+  needs: List<Needs>,
+  shortest_cycle: Cycle,
+  longest_cycle: Cycle,
+  rng: random.Rng,
+  survivors: List<Scored>,  // The best comes first.
+  pub readonly rounds_done: Size,
+}
+
+// Runs the first round, which spreads its guesses over all the cycle lengths.
+pub fn Search.start(avenue: Avenue, road: Road, effort: Effort) -> Search {
+  var search = Search {
+    effort,
+    road,
+    needs: avenue.all_needs(),
+    shortest_cycle: avenue.shortest_cycle(),
+    longest_cycle: avenue.settings.longest_cycle,
+    rng: random.new(effort.seed),
+    survivors: [],
+    rounds_done: 0,
+  }
+
+  loads = Loads.of(avenue, road)
+  cycle_count = search.longest_cycle - search.shortest_cycle + 1
+  plans = List.filled_by(effort.plans_per_round, i => {
+    cycle = search.shortest_cycle + i * cycle_count / effort.plans_per_round
+    guess.first_guess(avenue, road, loads, cycle, Wave.all[i % Wave.all.size])
+  })
+
+  search.compete(plans)
+  search
+}
+
+pub fn Search.best(self) -> read Scored { @survivors[0] }
+
+pub fn Search.is_done(self) -> Bool { @rounds_done >= @effort.rounds }
+
+pub fn Search.improve(edit self) {
+  require @survivors.size > 0
+
+  // Another round never makes the best plan worse.
+  claim @best().delay <= (old self).best().delay
+
+  var plans = List<Plan>()
+  for _ in 0..@effort.plans_per_round { plans.push(@new_plan()) }
+  @compete(plans)
+}
+
+fn Search.compete(edit self, take plans: List<Plan>) {
+  delays = batch.delays(@road, plans)
+  var field = replace(edit @survivors, [])
+  for i, plan in take plans { field.push(Scored { plan, delay: delays[i] }) }
+  @survivors = select(field, @spacing())
+  @rounds_done += 1
+}
+
+// It shrinks to nothing after three quarters of the rounds, so that the rest can polish the winner.
+fn Search.spacing(self) -> Int {
+  quarters_left = max(3 * @effort.rounds - 4 * @rounds_done, 0)
+  first_spacing * @needs.size * quarters_left / (3 * @effort.rounds)
+}
+
+// Keeps the best plans, passing over any that's too much like a better one.
+fn select(take field: List<Scored>, spacing: Int) -> List<Scored> {
+  claim if (old field).size > 0 { result.size > 0 }
+  claim every scored in old field { result[0].delay <= scored.delay }
+
+  field.sort_by(scored => scored.delay)
+  var kept = List<Scored>()
+  for scored in field {
+    if kept.size == max_survivors { break }
+    if kept.all(better => is_distinct(better, scored, spacing)) { kept.push(scored) }
+  }
+
+  kept
+}
+
+// The same delay nearly always means the same plan, or one that differs in nothing that matters.
+fn is_distinct(a: Scored, b: Scored, spacing: Int) -> Bool {
+  a.delay != b.delay and distance(a.plan, b.plan) >= spacing
+}
+
+// How far apart two plans' cycles and green waves are, in seconds.
+fn distance(a: Plan, b: Plan) -> Int {
+  var total = (a.cycle - b.cycle).abs() * a.timings.size / 2
+  for i in 1..a.timings.size {
+    for heading in [Heading.eastbound, :westbound] {
+      total += shorter_way(wave_gap(a, i, heading) - wave_gap(b, i, heading), a.cycle).abs()
+    }
+  }
+
+  total
+}
+
+// How much later this intersection turns green than its western neighbor does.
+fn wave_gap(plan: Plan, i: Size, heading: Heading) -> Int {
+  signal: Signal = :vehicles(heading, :through)
+  shorter_way(
+    plan.timings[i].green(signal).start - plan.timings[i - 1].green(signal).start,
+    plan.cycle,
+  )
+}
+
+// Goes forward or backward around the cycle, whichever is shorter.
+fn shorter_way(seconds: Int, cycle: Cycle) -> Int {
+  (seconds + cycle / 2).floor_mod(cycle) - cycle / 2
+}
+
+fn Search.new_plan(edit self) -> Plan {
+  parent = @pick_parent()
+  var cycle = @survivors[parent].plan.cycle
+  if @rng.below(8) == 0 {
+    cycle = (cycle + nudge(edit @rng, 8)).clamp(@shortest_cycle, @longest_cycle)
+  }
+
+  var wishes = rescaled(@survivors[parent].plan, cycle)
+  if @rng.below(3) == 0 {
+    other = @pick_parent()
+    splice(edit wishes, rescaled(@survivors[other].plan, cycle), edit @rng)
+    if @rng.below(2) == 0 { vary(edit wishes, cycle, edit @rng) }
+  } else {
+    for _ in 0..=@rng.below(3) { vary(edit wishes, cycle, edit @rng) }
+  }
+
+  Plan.nearest(@needs, cycle, wishes)
+}
+
+// The better a plan is, the likelier it is to be picked.
+fn Search.pick_parent(edit self) -> Size { @rng.below(1 + @rng.below(@survivors.size)) }
+
+// Fits a plan's choices to another cycle length. The greens keep their proportions, but the gap
+// from one offset to the next stays as it was, since vehicles still take as long to drive the
+// block.
+fn rescaled(plan: Plan, cycle: Cycle) -> List<Choice> {
+  var wishes = plan.timings.map(timing => timing.choice)
+  for i in 1..wishes.size {
+    gap = plan.timings[i].choice.offset - plan.timings[i - 1].choice.offset
+    wishes[i].offset = wishes[i - 1].offset + shorter_way(gap, plan.cycle)
+  }
+
+  for edit wish in wishes {
+    wish.avenue_half = rounded_ratio(wish.avenue_half * cycle, plan.cycle)
+    for edit left in wish.lefts {
+      left.seconds = rounded_ratio(left.seconds * cycle, plan.cycle)
+    }
+  }
+
+  wishes
+}
+
+// Takes a run of intersections from another plan. It's shifted to meet the intersection before it
+// as it did in that plan, and those after it are shifted to keep their own gaps.
+fn splice(edit wishes: [Choice], other: [Choice], edit rng: random.Rng) {
+  first = rng.below(wishes.size)
+  last = rng.between(first, wishes.size - 1)
+  joint = max(first - 1, 0)
+  shift = wishes[joint].offset - other[joint].offset
+  later_shift = other[last].offset + shift - wishes[last].offset
+  for i in first..=last {
+    wishes[i] = Choice { ..other[i], offset: other[i].offset + shift }
+  }
+
+  for edit wish in wishes[last + 1..] { wish.offset += later_shift }
+}
+
+type Change = offset | later_offsets | avenue_end | avenue_start | left_length | left_order
+
+fn vary(edit wishes: [Choice], cycle: Cycle, edit rng: random.Rng) {
+  at = rng.below(wishes.size)
+  step = nudge(edit rng, if rng.below(4) == 0 { cycle / 2 } else { 4 })
+  match Change.all[rng.below(Change.all.size)] {
+    :offset => wishes[at].offset += step
+    :later_offsets => for edit wish in wishes[at..] { wish.offset += step }
+    :avenue_end => wishes[at].avenue_half += step
+    :avenue_start => {
+      wishes[at].offset += step
+      wishes[at].avenue_half -= step
+    }
+    :left_length => wishes[at].lefts[rng.below(4)].seconds += nudge(edit rng, 3)
+    :left_order => {
+      edit left = wishes[at].lefts[rng.below(4)]
+      left.goes_last = not left.goes_last
+    }
+  }
+}
+
+// Returns from 1 to `most` seconds, either way.
+fn nudge(edit rng: random.Rng, most: Int) -> Int {
+  seconds = rng.between(1, most)
+  if rng.below(2) == 0 { seconds } else { -seconds }
+}

@@ -1,0 +1,49 @@
+import ./samples
+import ./traffic
+
+fn finished(avenue: Avenue, effort: Effort) -> Search {
+  var search = Search.start(avenue, Road.of(avenue), effort)
+  while not search.is_done() { search.improve() }
+  search
+}
+
+test "the search gives the only traffic all the green that it can, and a green wave" {
+  set_time_limit(120s)
+  var avenue = samples.straight_pair(100, 900, "0:03")
+  avenue.settings.longest_cycle = 40
+  best = finished(avenue, Effort { rounds: 12, plans_per_round: 32, seed: 1 }).best()
+  road = Road.of(avenue)
+  by_hand = samples.simple_plan(avenue, 40, [(0, 26), (10, 26)])
+  expect best.delay <= batch.delays(road, [by_hand])[0]
+  expect best.plan.timings[0].choice.avenue_half == 26
+  expect wave_gap(best.plan, 1, :eastbound) == 10
+}
+
+test "every survivor is a plan for this avenue, and the best has its true delay" (seed: u32) {
+  set_time_limit(120s)
+  var rng = random.new(seed)
+  avenue = samples.random_avenue(edit rng)
+  search = finished(avenue, Effort { rounds: 2, plans_per_round: 20, seed })
+  for scored in search.survivors {
+    expect scored.plan.timings.map(timing => timing.needs) == avenue.all_needs()
+    expect avenue.settings.shortest_cycle <= scored.plan.cycle <= avenue.settings.longest_cycle
+  }
+
+  expect search.best().delay
+    == traffic.run(Road.of(avenue), search.best().plan, (_, _) => {}).delay()
+}
+
+test "a plan that's too much like a better one is passed over" {
+  avenue = samples.straight_pair(100, 900, "0:03")
+  field = [(7, 11), (5, 10), (9, 30), (9, 45)].map(((delay, offset)) => {
+    Scored { plan: samples.simple_plan(avenue, 60, [(0, 30), (offset, 30)]), delay }
+  })
+
+  expect select(field, 0).map(scored => scored.delay) == [5, 7, 9]
+  expect select(field, 3).map(scored => scored.delay) == [5, 9]
+}
+
+test "a longer cycle keeps the gaps between offsets" {
+  plan = samples.simple_plan(samples.straight_pair(100, 900, "0:03"), 60, [(55, 30), (5, 40)])
+  expect rescaled(plan, 90).map(wish => (wish.offset, wish.avenue_half)) == [(55, 45), (65, 60)]
+}
