@@ -24,8 +24,6 @@ pub data Approach {
 
 pub fn Approach.share(self, turn: Turn) -> Percent { @shares[Int(turn)] }
 
-pub fn Approach.has_traffic(self) -> Bool { @shares.any(share => share > 0) }
-
 pub data Intersection {
   name: Text,
   to_cross_avenue: Duty,

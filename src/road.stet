@@ -64,6 +64,8 @@ pub data Way {
   right_share: Share,  // Of what doesn't turn left, so that 100 percent leaves no remainder.
 }
 
+pub fn Way.has_traffic(self) -> Bool { @bays.any(bay => bay.is_used) }
+
 // How many cells a vehicle crosses on this approach, whichever way it turns.
 pub fn Way.length(self) -> Int { @trunk.size() + 1 + @bays[0].cells.size() }
 

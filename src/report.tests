@@ -1,0 +1,50 @@
+import random
+import ./samples
+
+test "a green is shown on the shared clock, and may run past the cycle's end" {
+  avenue = samples.straight_pair(200, 600, "0:10")
+  expect timings(avenue, samples.simple_plan(avenue, 60, [(0, 34), (50, 14)])).lines()[4..] == [
+    "Intersection  Approach    Left  Through     Right  Crosswalk   Walk",
+    "First         eastbound   -     0-30 (30)   -      south side  0-30 (30)",
+    "              westbound   -     0-30 (30)   -      north side  0-30 (30)",
+    "              northbound  -     -           -      east side   34-56 (22)",
+    "              southbound  -     -           -      west side   34-56 (22)",
+    "Second        eastbound   -     50-60 (10)  -      south side  50-60 (10)",
+    "              westbound   -     -           -      north side  50-60 (10)",
+    "              northbound  -     -           -      east side   4-46 (42)",
+    "              southbound  -     -           -      west side   4-46 (42)",
+  ]
+
+  late = samples.simple_plan(avenue, 60, [(45, 34), (0, 34)])
+  expect green_text(late.timings[0], :vehicles(:eastbound, :through)) == "45-15 (30)"
+}
+
+test "the printed greens are the seconds in which the lights are green" (seed: u32) {
+  var rng = random.new(seed)
+  plan = samples.random_plan(edit rng, samples.random_avenue(edit rng))
+  var signals: List<Signal> = Side.all.map(side => :walkers(side))
+  for heading in Heading.all {
+    for turn in Turn.all { signals.push(:vehicles(heading, turn)) }
+  }
+
+  for signal in signals {
+    (before, after) = green_text(plan.timings[0], signal).cut(' ').0.cut('-')
+    start = before.to_int() else 0  // A dash alone means that it's never green.
+    end = (after else "").to_int() else 0
+    for second in 0..plan.cycle {
+      is_printed = if start <= end {
+        start <= second < end
+      } else {
+        second >= start or second < end
+      }
+
+      expect is_printed == plan.timings[0].is_green(signal, second)
+    }
+  }
+}
+
+test tenths {
+  0, 7           => "0.0"
+  149, 100       => "1.5"
+  1_999_995, 100 => "20,000.0"
+}
