@@ -7,7 +7,7 @@ times 06:30 07:00 07:30 08:00 08:30 09:00 09:30
 
 intersection Cannery
   crossing avenue 18 street 10
-  eastbound   left 5  right 4  arrivals 700 1100 1450 1400 1000 700
+  eastbound   left 5  right 4  arrivals 800 1350 1900 1800 1150 700
   westbound   left 6  right 5
   northbound  left 15 right 35 arrivals 120 180 240 240 180 120
   southbound  left 35 right 15 arrivals 100 160 220 200 160 100
@@ -30,8 +30,8 @@ intersection Market
   crossing avenue 22 street 16
   eastbound   left 9  right 7  bay 55
   westbound   left 10 right 8  bay 55
-  northbound  left 14 right 14 lanes 2 arrivals 350 560 760 740 540 380
-  southbound  left 16 right 12 lanes 2 arrivals 320 520 700 700 500 340
+  northbound  left 14 right 14 lanes 2 arrivals 350 620 900 880 600 380
+  southbound  left 16 right 12 lanes 2 arrivals 320 580 840 840 560 340
 block 95
 intersection Library
   crossing avenue 18 street 9
@@ -57,6 +57,6 @@ block 220
 intersection Station
   crossing avenue 20 street 14
   eastbound   left 10 right 10 bay 60
-  westbound   left 8  right 8  arrivals 450 650 850 850 700 550
+  westbound   left 8  right 8  arrivals 500 800 1100 1100 800 550
   northbound  left 18 right 18 lanes 2 arrivals 240 380 520 520 400 280
   southbound  left 18 right 18 lanes 2 arrivals 220 360 480 480 380 260

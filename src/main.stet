@@ -6,6 +6,7 @@ import cli
 import io
 import system
 import ./avenue { Avenue }
+import ./queues { Survey }
 import ./reader
 import ./report
 import ./road { Road }
@@ -52,13 +53,15 @@ fn retime(avenue: Avenue, options: Options) -> Text {
 
   // The lanes only give a total, so the details come from running the winner again by itself.
   best = search.best()
-  outcome = traffic.run(road, best.plan, (_, _) => {})
+  var survey = Survey.new(road)
+  outcome = traffic.run(road, best.plan, (second, now) => survey.record(road, second, now))
   if outcome.delay() != best.delay { panic("the SIMD lanes and the plain run disagree") }
 
   sections = [
     report.summary(road, outcome, effort.rounds * effort.plans_per_round, first_delay),
     report.timings(avenue, best.plan),
-    report.delays(avenue, road, outcome),
+    report.delays(avenue, road, outcome, survey),
+    survey.chart(avenue, road),
   ]
   sections.join("\n")
 }

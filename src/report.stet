@@ -3,6 +3,7 @@ import unicode
 import ./avenue { Avenue, time_text }
 import ./compass { Heading, Side, Signal, Turn }
 import ./plan { Plan }
+import ./queues { Survey }
 import ./road { Road, Way, parts_per_vehicle, rounded_ratio }
 import ./timing { Timing }
 import ./traffic { Traffic }
@@ -54,9 +55,12 @@ fn green_text(timing: Timing, signal: Signal) -> Text {
   "{green.start}-{end} ({green.seconds})"
 }
 
-pub fn delays(avenue: Avenue, road: Road, traffic: Traffic) -> Text {
+pub fn delays(avenue: Avenue, road: Road, traffic: Traffic, survey: Survey) -> Text {
   var rows: List<List<Text>> = [
-    ["Intersection", "Approach", "Vehicles", "Delay", "Outside", "s/vehicle"],
+    [
+      "Intersection", "Approach", "Vehicles", "Delay", "Outside", "s/vehicle", "Longest queue",
+      "Backed up",
+    ],
   ]
   for i, way in road.ways {
     if not way.has_traffic() { continue }
@@ -71,6 +75,8 @@ pub fn delays(avenue: Avenue, road: Road, traffic: Traffic) -> Text {
       hours(delay),
       if way.is_entrance { hours(traffic.delay_outside[i]) } else { "-" },
       if came > 0 { tenths(delay, came) } else { "-" },
+      "{survey.longest_meters(i).with_commas()} m",
+      if way.is_entrance { "-" } else { "{survey.seconds_backed_up(i).with_commas()} s" },
     ])
   }
 
@@ -86,8 +92,9 @@ pub fn delays(avenue: Avenue, road: Road, traffic: Traffic) -> Text {
   """
     DELAYS BY APPROACH
     Delay is in vehicle-hours. Outside is the part of it that was spent waiting to enter.
+    Backed up is how long the queue reached the previous intersection.
 
-    {unicode.format_table(rows, [:left, :left, :right, :right, :right, :right])}
+    {unicode.format_table(rows, [:left, :left, :right, :right, :right, :right, :right, :right])}
     """
 }
 

@@ -19,11 +19,30 @@ Oak           eastbound   -          17-29 (12)  -          south side  17-29 (1
 
 DELAYS BY APPROACH
 Delay is in vehicle-hours. Outside is the part of it that was spent waiting to enter.
+Backed up is how long the queue reached the previous intersection.
 
-Intersection  Approach    Vehicles  Delay  Outside  s/vehicle
-Mill          eastbound       90.0    2.3      1.8       90.1
-Mill          westbound        0.0    0.0        -          -
-Mill          southbound       8.0    0.1      0.0       51.1
-Oak           eastbound       32.4    0.3        -       33.2
-Oak           northbound      20.0    0.0      0.0        4.0
+Intersection  Approach    Vehicles  Delay  Outside  s/vehicle  Longest queue  Backed up
+Mill          eastbound       90.0    2.3      1.8       90.1          437 m          -
+Mill          westbound        0.0    0.0        -          -            0 m        0 s
+Mill          southbound       8.0    0.1      0.0       51.1           20 m          -
+Oak           eastbound       32.4    0.3        -       33.2           60 m      103 s
+Oak           northbound      20.0    0.0      0.0        4.0           10 m          -
 Whole avenue                 118.0    2.7      1.8       82.0
+
+QUEUES
+Each column shows the longest queue in 1 minute.
+Up to ▁ 15  ▂ 30  ▃ 50  ▄ 80  ▅ 120  ▆ 200  ▇ 400 meters, and █ is longer.
+X means that it backed up into the previous intersection.
+
+eastbound    08:00
+  Mill      |▆▇▇█|
+  Oak       |XXXX|
+
+westbound    08:00
+  Mill      |    |
+
+northbound   08:00
+  Oak       |▁▁▁▁|
+
+southbound   08:00
+  Mill      |▁▁▂▂|
