@@ -5,7 +5,7 @@
 import cli
 import io
 import system
-import ./avenue { Avenue }
+import ./avenue { Avenue, TimeOfDay, time_text }
 import ./queues { Survey }
 import ./reader
 import ./report
@@ -16,13 +16,17 @@ import ./traffic
 // Finds the signal timings that delay an avenue's traffic the least.
 data Options {
   file: cli.FileOrDash,  // the avenue's description, or - for standard input
+  from: Text?,           // start at this time of day, and not at the file's first
+  to: Text?,             // end at this time of day, and not at the file's last
   rounds: Count = 100,   // how many rounds to search for
   plans: Count = 512,    // how many plans to try in each round
   seed: Int = 1,         // another seed gives another search
   quiet: Bool,           // don't show progress on standard error
 }
 
-Options is cli.Cli { file as "FILE", quiet as "-q --quiet" }
+Options is cli.Cli {
+  file as "FILE", from as "--from HH:MM", to as "--to HH:MM", quiet as "-q --quiet"
+}
 
 fn main() -> u8 {
   options = cli.read<Options>("greenwave") catch e { return cli.report(e) }
@@ -32,7 +36,17 @@ fn main() -> u8 {
     return stop(1, "{options.file.text()}:{e.line}: {e.message}")
   }
 
-  io.write_stdout(retime(avenue, options)) catch e { return stop(3, "the output was lost: {e}") }
+  var road = Road.of(avenue)
+  (start, end) = chosen_span(options, road) else {
+    span = "{time_text(road.start())} to {time_text(road.end())}"
+    return stop(2, "--from and --to have to be times in order, from {span}")
+  }
+
+  road.narrow(start, end)
+  io.write_stdout(retime(avenue, road, options)) catch e {
+    return stop(3, "the output was lost: {e}")
+  }
+
   0
 }
 
@@ -40,8 +54,13 @@ fn stop(exit_code: u8, message: Str) -> u8 {
   io.report(exit_code, "greenwave: {system.unquoted_line(message)}")
 }
 
-fn retime(avenue: Avenue, options: Options) -> Text {
-  road = Road.of(avenue)
+fn chosen_span(options: Options, road: Road) -> (TimeOfDay, TimeOfDay)? {
+  start = if options.from is some(text) { try avenue.parse_time(text) } else { road.start() }
+  end = if options.to is some(text) { try avenue.parse_time(text) } else { road.end() }
+  if road.start() <= start < end <= road.end() { (start, end) } else { none }
+}
+
+fn retime(avenue: Avenue, road: Road, options: Options) -> Text {
   effort = Effort { rounds: options.rounds, plans_per_round: options.plans, seed: options.seed }
   var search = Search.start(avenue, road, effort)
   first_delay = search.best().delay

@@ -103,6 +103,15 @@ pub fn Road.start(self) -> TimeOfDay { @periods[0].start }
 
 pub fn Road.end(self) -> TimeOfDay { @periods[@periods.size - 1].end }
 
+// Leaves out the arrivals before one time and after another.
+pub fn Road.narrow(edit self, start: TimeOfDay, end: TimeOfDay) {
+  require @start() <= start < end <= @end()
+
+  @periods.retain(period => period.start < end and start < period.end)
+  @periods[0].start = start
+  @periods[@periods.size - 1].end = end
+}
+
 fn Road.add_way(edit self, avenue: Avenue, intersection: Size, heading: Heading) {
   approach = avenue.approach(intersection, heading)
   block = avenue.block_behind(intersection, heading)

@@ -24,6 +24,19 @@ test "a turn onto the avenue leads to the next block, and every other turn leave
   ]
 }
 
+test "a narrower span keeps the arrivals that fall within it" {
+  var avenue = samples.straight_pair(210, 100, "1:00")
+  avenue.times = [0, 600, 1200, 1800]
+  for edit site in avenue.intersections {
+    for edit approach in site.approaches { approach.arrivals = [100, 200, 300] }
+  }
+
+  var road = Road.of(avenue)
+  road.narrow(600, 1500)
+  expect road.periods.map(period => (period.start, period.end, period.arrivals[0]))
+    == [(600, 1200, 200), (1200, 1500, 300)]
+}
+
 test cut {
   200, 40, 50  => (14_285, 10, 3)
   30, 40, 120  => (10_000, 1, 1)
