@@ -127,6 +127,8 @@ pub fn Timing.green(self, signal: Signal) -> Green {
 }
 
 pub fn Timing.is_green(self, signal: Signal, second: Size) -> Bool {
+  claim never panics
+
   green = @green(signal)
   (second - green.start).floor_mod(@cycle) < green.seconds
 }
