@@ -6,7 +6,8 @@
   a right turn waits until the crossing beside it has ended. This needs longer cycles than many
   real signals use.
 - **Is there one plan for the day, or one for each time of day?** A run finds one fixed-time plan
-  for all the arrivals that it's given. For a morning plan and an evening plan, run it twice.
+  for all the arrivals that it covers. For a morning plan and an evening plan, run it twice, with
+  `--from` and `--to`.
 
 ## Rules that must always hold
 1. Conflicting movements are never green together, and that includes people on foot.
@@ -16,3 +17,26 @@
 5. Traffic that's waiting to enter the avenue counts toward a plan's delay.
 6. The delay that a plan was chosen for is the delay that's printed for it.
 7. Another round never makes the best plan worse.
+
+## Other rules
+- Delay is the time that traffic spends not moving at full speed, on the road or waiting to enter.
+  Side streets count as much as the avenue. The time that people wait to cross doesn't count.
+- A run starts with an empty road, at second 0 of the cycle. Delay stops counting when the run ends,
+  so the times should go on until the peak's queues have cleared.
+- Arrivals are even within a period, with no random bunching.
+- A turn with a share of 0 gets no green, and nor does a side that's `none`. A side whose arrivals
+  are all 0 still gets its greens. Every intersection has all four crosswalks.
+- No traffic moves during the clearance, and it moves at the full rate from a green's first second.
+  The clearance also follows each crossing time.
+- A stopped vehicle takes up 7 m. A block has at least three cells, and a bay is rounded to whole
+  cells, with at least one. Two of a block's cells are always behind its bays.
+- A turn's traffic is rounded down to a 3,600th of a vehicle in each second, and the rest goes
+  straight on.
+- A bay that overflows ends up blocking every lane behind it.
+- A road can't carry more than half of a jammed cell in each second. So below about 30 km/h, or in
+  a very short block, it may carry less than `saturation`.
+- A queue runs from the stop line to the farthest cell that's more than half full. Traffic that's
+  waiting to enter adds its own length.
+- An approach's Vehicles are all those that reached it, even if they hadn't left by the end.
+- An avenue whose crossings don't fit in the longest cycle is refused.
+- The same file, options and seed always give the same report.
