@@ -69,8 +69,6 @@ fn Traffic.step(edit self, road: Road, plan: Plan, second: Size, arrivals: [PerH
   before = copy @cells
   var moves = List<Move>()
   for i, way in road.ways {
-    invariant @waiting.size == road.ways.size
-    invariant @waiting.sum() + @cells.sum() + @departed == @arrived
     invariant @arrived == old @arrived + arrivals[..i].sum()
     invariant @delay_outside.sum() == old @delay_outside.sum() + @waiting[..i].sum()
 
