@@ -39,6 +39,8 @@ fn Shape.of(millimeters: Int, lanes: Int, saturation: Int) -> Shape {
   Shape { holds: u16(holds), passes: u16(passes), wave: u16(wave) }
 }
 
+pub fn Shape.room_when_empty(self) -> u16 { min(u16((Int(@holds) * @wave) >> 16), @passes) }
+
 // The cells from `first` to `last`, both included, in the order that traffic crosses them.
 pub data Stretch { first: Size, last: Size, shape: Shape } where first <= last
 

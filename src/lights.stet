@@ -1,0 +1,79 @@
+// The lights of 32 plans. They're worked out for a span of seconds at a time, as a bit for each.
+import ./compass { Signal, Turn }
+import ./plan { Plan }
+import ./road { Way }
+import ./rows { Row, excess, lower, minus, plus, same, width, zeros }
+
+pub const max_span = 16
+
+// A length of time in seconds, and a second that's counted from its start.
+pub type Span = Int where 0 <= it <= max_span
+pub type Second = Int where 0 <= it < max_span
+
+// How far each plan is into its cycle.
+pub type Phase { cycle: Row, now: Row }
+
+// Any lanes that are left over repeat the last plan.
+fn by_lane(plans: [Plan], value: fn(Plan) -> Int) -> Row {
+  var row = zeros
+  for lane in 0..width { row[lane] = u16(value(plans[min(lane, plans.size - 1)])) }
+  row
+}
+
+pub fn Phase.start(plans: [Plan]) -> Phase {
+  Phase { cycle: by_lane(plans, plan => plan.cycle), now: zeros }
+}
+
+// A span can't be longer than a cycle, since `greens` only looks as far as the next green.
+pub fn Phase.longest_span(self) -> Span {
+  var longest: Span = max_span
+  for cycle in @cycle { longest = min(longest, Int(cycle)) }
+  longest
+}
+
+pub inline fn Phase.advance(edit self, span: Span) {
+  // If the cycle hasn't ended, subtracting it wraps to a large number.
+  later = plus(@now, same(u16(span)))
+  @now = lower(later, minus(later, @cycle))
+}
+
+pub type Light { start: Row, seconds: Row }
+
+pub fn Light.of(plans: [Plan], way: Way, turn: Turn) -> Light {
+  signal: Signal = :vehicles(way.heading, turn)
+  Light {
+    start: by_lane(plans, plan => plan.timings[way.intersection].green(signal).start),
+    seconds: by_lane(plans, plan => plan.timings[way.intersection].green(signal).seconds),
+  }
+}
+
+// Returns a bit for each second of the span that starts now, which is set if the light is green.
+pub inline fn Light.greens(self, phase: Phase) -> Row {
+  // Before the green's start this wraps to a large number, and adding the cycle wraps it back.
+  ahead = minus(phase.now, @start)
+  since = lower(ahead, plus(ahead, phase.cycle))
+  next = minus(phase.cycle, since)
+  plus(low_bits(excess(@seconds, since)), minus(low_bits(plus(next, @seconds)), low_bits(next)))
+}
+
+const low_bit_masks: [u16; max_span + 1] = [
+  0x0, 0x1, 0x3, 0x7, 0xf, 0x1f, 0x3f, 0x7f, 0xff, 0x1ff, 0x3ff, 0x7ff, 0xfff, 0x1fff, 0x3fff,
+  0x7fff, 0xffff,
+]
+
+inline fn low_bits(count: Row) -> Row {
+  var result = zeros
+  for k in 0..width { result[k] = low_bit_masks[Int(min(count[k], max_span))] }
+  result
+}
+
+pub inline fn bit_of(second: Second) -> Row { same(u16(1) << second) }
+
+pub inline fn if_green(amount: Row, greens: Row, bit: Row) -> Row {
+  var result = zeros
+  for k in 0..width {
+    result[k] = if greens[k] & bit[k] != 0 { amount[k] } else { 0 }
+  }
+
+  result
+}

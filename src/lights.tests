@@ -1,0 +1,27 @@
+import random
+import ./road { Road }
+import ./samples
+
+test "a span's bits are the seconds in which the timing is green" (seed: u32) {
+  var rng = random.new(seed)
+  avenue = samples.random_avenue(edit rng)
+  plans = List.filled_by(3, _ => samples.random_plan(edit rng, avenue))
+  way = Road.of(avenue).ways[rng.below(4)]
+  turn = Turn.all[rng.below(3)]
+  light = Light.of(plans, way, turn)
+  var phase = Phase.start(plans), now = 0
+  while now < 700 {
+    span = rng.between(1, phase.longest_span())
+    greens = light.greens(phase)
+    for second in 0..span {
+      allowed = if_green(same(1), greens, bit_of(second))
+      for lane, plan in plans {
+        expect (allowed[lane] == 1)
+          == plan.timings[0].is_green(:vehicles(way.heading, turn), now + second)
+      }
+    }
+
+    phase.advance(span)
+    now += span
+  }
+}

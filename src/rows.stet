@@ -1,0 +1,68 @@
+// A row has one number for each of 32 plans, and each operation here is one SIMD instruction.
+//
+// The wrapping operators keep overflow tests out of the vector code. They never wrap, except where
+// a comment says so: a cell never holds more than its Shape's u16, and no more is taken from a cell
+// than it holds.
+import ./road { Shape, Share }
+
+pub const width = 32
+
+pub type Row = [u16; width]
+pub type WideRow = [u32; width]
+pub type TotalRow = [Int; width]
+
+pub const zeros: Row = [0; width]
+
+pub inline fn same(value: u16) -> Row { [value; width] }
+
+pub inline fn plus(a: Row, b: Row) -> Row {
+  var result = zeros
+  for k in 0..width { result[k] = a[k] +% b[k] }
+  result
+}
+
+pub inline fn minus(a: Row, b: Row) -> Row {
+  var result = zeros
+  for k in 0..width { result[k] = a[k] -% b[k] }
+  result
+}
+
+// By how much `a` is over `b`, if it is.
+pub inline fn excess(a: Row, b: Row) -> Row {
+  var result = zeros
+  for k in 0..width { result[k] = a[k].saturating_sub(b[k]) }
+  result
+}
+
+pub inline fn lower(a: Row, b: Row) -> Row {
+  var result = zeros
+  for k in 0..width { result[k] = min(a[k], b[k]) }
+  result
+}
+
+pub inline fn wide_plus(total: WideRow, row: Row) -> WideRow {
+  var result = total
+  for k in 0..width { result[k] = total[k] +% u32(row[k]) }
+  result
+}
+
+// Multiplies by a fraction out of 65,536.
+inline fn scaled(row: Row, fraction: u16) -> Row {
+  var result = zeros
+  for k in 0..width { result[k] = u16.wrap((u32(row[k]) * u32(fraction)) >> 16) }
+  result
+}
+
+// A Share has 15 bits, so the amount is doubled. It's at most one second's flow, so that fits.
+pub inline fn share_of(amount: Row, share: Share) -> Row { scaled(plus(amount, amount), share) }
+
+// How much may enter a cell in one second.
+pub inline fn room(shape: Shape, held: Row) -> Row {
+  lower(room_within(shape, held), same(shape.passes))
+}
+
+// Does for `room` between two cells of a stretch, where no move can be over `passes` anyway. A cell
+// only gets more than that by being held back, and that leaves the next one too full to take it.
+pub inline fn room_within(shape: Shape, held: Row) -> Row {
+  scaled(minus(same(shape.holds), held), shape.wave)
+}

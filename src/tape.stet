@@ -1,0 +1,90 @@
+// One list of rows, through which the parts of a batch pass traffic to each other.
+//
+// Traffic that crosses a stop line goes to a Gate, which is a block's entrance or a way off the
+// avenue. A gate has a row for what enters in each second of the span, and one for its room.
+import ./compass { Heading, Turn }
+import ./lights { Second, Span, max_span }
+import ./road { Road, Way }
+import ./rows { Row, TotalRow, WideRow, plus, same, wide_plus, width, zeros }
+
+pub data Gate { at: Size }
+
+pub inline fn Gate.slot(self, second: Second) -> Int { @at + second }
+
+pub inline fn Gate.room(self) -> Int { @at + max_span }
+
+pub inline fn Gate.admit(self, edit tape: [Row], second: Second, amount: Row) {
+  tape[@slot(second)] = plus(tape[@slot(second)], amount)
+}
+
+fn add_gate(edit tape: List<Row>, room: u16) -> Gate {
+  gate = Gate { at: tape.size }
+  tape.grow_by(max_span, zeros)
+  tape.push(same(room))
+  gate
+}
+
+// Where everything is on the tape. A block's trunk comes just before its gate.
+pub type Layout {
+  pub readonly exits: List<Gate>,
+  intersections_per_exit: Int,
+  entries: List<Gate?>,  // By Way.
+}
+
+pub fn lay_out(road: Road) -> (Layout, List<Row>) {
+  // At most two headings are green together, each with its through lanes and one turn. So this
+  // many intersections can share an exit, and what leaves them in a second fits in a u16.
+  var most_leaving = 0
+  for way in road.ways {
+    most_leaving =
+      max(most_leaving, 2 * (Int(way.trunk.shape.passes) + way.bays[0].cells.shape.passes))
+  }
+
+  intersections_per_exit = u16.max_value() / most_leaving
+  var tape = List<Row>(), exits = List<Gate>(), entries = List<Gate?>()
+  for way in road.ways {
+    if way.intersection / intersections_per_exit == exits.size {
+      exits.push(add_gate(edit tape, u16.max_value()))
+    }
+
+    if way.is_entrance {
+      entries.push(none)
+    } else {
+      tape.grow_by(way.trunk.size(), zeros)
+      entries.push(add_gate(edit tape, way.trunk.shape.room_when_empty()))
+    }
+  }
+
+  (Layout { exits, intersections_per_exit, entries }, tape)
+}
+
+pub fn Layout.entry(self, way: Size) -> Gate { @entries[way] else panic("a block leads here") }
+
+pub fn Layout.gate_after(self, way: Way, turn: Turn) -> Gate {
+  next = way.bays[Int(turn)].leads_to else return @exits[way.intersection / @intersections_per_exit]
+  @entry(next)
+}
+
+// What has left the avenue.
+pub type Departures {
+  amount: TotalRow = [0; width],
+  pub readonly seconds_gone: TotalRow = [0; width],  // For all of it, how long ago that was.
+}
+
+pub fn Departures.new() -> Departures { Departures {} }
+
+// Counts what left in a span, and empties the exits.
+pub inline fn Departures.count(edit self, edit tape: [Row], exits: [Gate], span: Span) {
+  for k in 0..width { @seconds_gone[k] = @seconds_gone[k] +% @amount[k] *% span }
+  for exit in exits {
+    var amount: WideRow = [0; width], gone: WideRow = [0; width]
+    for second in 0..span {
+      amount = wide_plus(amount, tape[exit.slot(second)])
+      for k in 0..width { gone[k] = gone[k] +% amount[k] }
+    }
+
+    tape[exit.at..exit.at + max_span].fill(zeros)
+    for k in 0..width { @amount[k] = @amount[k] +% Int(amount[k]) }
+    for k in 0..width { @seconds_gone[k] = @seconds_gone[k] +% Int(gone[k]) }
+  }
+}
