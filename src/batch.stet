@@ -8,7 +8,7 @@ import ./avenue { PerHour }
 import ./compass { Turn }
 import ./entrances { Entrance }
 import ./lights { Phase, Span, bit_of }
-import ./links { Link, TurnBay }
+import ./links { Group, Link, TurnBay }
 import ./plan { Plan }
 import ./road { Road, way_index }
 import ./rows { Row, TotalRow, width }
@@ -29,7 +29,8 @@ type Batch {
   tape: List<Row>,
   exits: List<Gate>,
   entrances: List<Entrance>,
-  links: List<Link>,  // Each comes before the one that it feeds.
+  links: List<Link>,    // Each comes before the one that it feeds.
+  groups: List<Group>,  // Each comes after the one that's ahead of it.
   turn_bays: List<TurnBay>,
 }
 
@@ -63,6 +64,7 @@ fn Batch.new(road: Road, plans: [Plan]) -> Batch {
     exits: layout.exits,
     entrances: [],
     links: [],
+    groups: [],
     turn_bays: [],
   }
 
@@ -81,7 +83,7 @@ fn Batch.new(road: Road, plans: [Plan]) -> Batch {
         batch.turn_bays.push(TurnBay.new(way, turn, batch.links.size, plans, layout))
       }
 
-      batch.links.push(Link.new(road, index, plans, layout))
+      batch.links.push(Link.new(road, index, plans, layout, edit batch.groups))
     }
   }
 
@@ -106,12 +108,12 @@ simd fn Batch.run(edit self, arrivals: [PerHour], seconds: Int) {
     for second in 0..span {
       bit = bit_of(second)
       for edit entrance in @entrances { entrance.advance(edit @tape, second, bit, arrivals) }
-      for link in @links { link.hold_back(edit @tape, second) }
-      for edit link in @links { link.advance(edit @tape, second, bit) }
+      for group in reverse @groups { group.hold_back(edit @tape, second) }
+      for edit link in @links { link.advance(edit @tape, second, bit, edit @groups) }
       for edit turn in @turn_bays { turn.advance(edit @links, edit @tape, second, bit) }
     }
 
-    for edit link in @links { link.end_span(edit @tape, span) }
+    for edit link in @links { link.end_span(edit @tape, span, edit @groups) }
     @departures.count(edit @tape, @exits, span)
     @phase.advance(span)
     remaining -= span

@@ -15,6 +15,15 @@ test "each lane gets the delay of a plain run" (seed: u32) {
   expect delays(road, plans) == plain_delays(road, plans)
 }
 
+test "each lane gets the delay of a plain run, as queues come and go" (seed: u32) {
+  set_time_limit(120s)
+  var rng = random.new(seed)
+  avenue = samples.random_peak(edit rng)
+  road = Road.of(avenue)
+  plans = List.filled_by(1 + rng.below(3), _ => samples.random_plan(edit rng, avenue))
+  expect delays(road, plans) == plain_delays(road, plans)
+}
+
 test "plans keep their order across batches, and a batch needn't be full" {
   avenue = samples.straight_pair(100, 900, "0:02")
   road = Road.of(avenue)

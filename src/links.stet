@@ -8,15 +8,20 @@
 //
 //     as a span starts   [ trunk  ][ gate           ]
 //     five seconds on    [   ][ trunk  ][ gate      ]
+//
+// Nothing is held back behind a cell that has at most a second's full flow. So a trunk is only
+// worked on as far back as its longest queue in any lane, in groups of cells.
+import hint
 import ./bays { Bay }
 import ./compass { Turn }
 import ./lights { Phase, Second, Span, max_span }
 import ./plan { Plan }
 import ./road { Road, Shape, Share, Way }
 import ./rows {
-  Row, WideRow, excess, lower, minus, plus, room, room_within, share_of, wide_plus, width, zeros,
+  Row, WideRow, any_over, excess, higher, same, lower, minus, plus, room, room_within, share_of,
+  wide_plus, width, zeros,
 }
-import ./tape { Gate, Layout }
+import ./tape { Gate, Layout, group_size }
 
 pub type Link {
   fork: Row,  // The sum of its three parts.
@@ -24,47 +29,83 @@ pub type Link {
   forked: WideRow,  // A day at the highest flow fits in a u32.
   front: Size,
   entry: Gate,
+  reach: Size,    // Where the last cell that's worked on starts a span. It may be in the gate.
+  watched: Size,  // Where a queue would show, after a span's first second, that it needs more.
   way: Size,
   shape: Shape,
   left_share: Share,
   right_share: Share,
 }
 
-pub fn Link.new(road: Road, index: Size, plans: [Plan], layout: Layout) -> Link {
+pub fn Link.new(
+  road: Road,
+  index: Size,
+  plans: [Plan],
+  layout: Layout,
+  edit groups: List<Group>,
+) -> Link {
   way = road.ways[index]
   entry = layout.entry(index)
-  Link {
+  var link = Link {
     fork: zeros,
     through: Bay.new(way, :through, plans, layout),
     forked: [0; width],
     front: entry.at - way.trunk.size(),
     entry,
+    reach: entry.at - way.trunk.size(),
+    watched: 0,
     way: index,
     shape: way.trunk.shape,
     left_share: way.left_share,
     right_share: way.right_share,
   }
+
+  link.set_reach(link.front)
+  while not link.shape.keeps_full_flow() and not link.is_all_worked_on() {
+    link.extend(edit groups)
+  }
+
+  link
+}
+
+inline fn Link.is_all_worked_on(self) -> Bool { @reach + 1 >= @entry.at }
+
+// If there's no more of the trunk, this watches a row of the gate, which never has a queue.
+inline fn Link.set_reach(edit self, reach: Size) {
+  @reach = reach
+  @watched = if @is_all_worked_on() { @entry.at + 1 } else { reach + 1 }
+}
+
+inline fn Link.extend(edit self, edit groups: List<Group>) {
+  groups.push(Group { ahead: @reach, shape: @shape })
+  @set_reach(@reach + group_size)
+}
+
+// Stops working on the last group, if no queue is in it or just ahead of it.
+inline fn Link.retract(edit self, tape: [Row], edit groups: List<Group>) {
+  if @reach == @front or not @shape.keeps_full_flow() { return }
+  ahead = @reach - group_size
+  cells = tape[ahead..][..group_size + 1]
+  var fullest = zeros
+  for i in 0..=group_size { fullest = higher(fullest, cells[i]) }
+  if any_over(fullest, same(@shape.passes)) { return }
+  _ = groups.remove(
+    groups.find_last_where(group => group.ahead == ahead) else panic("it was added")
+  )
+  @set_reach(ahead)
 }
 
 pub inline fn Link.begin_span(edit self, phase: Phase) { @through.begin_span(phase) }
 
-// Holds back what has no room in the trunk's next cell. This comes before `advance`.
-pub inline fn Link.hold_back(self, edit tape: [Row], second: Second) {
-  edit cells = tape[@front + second..@entry.at + second + 1]
-  var ahead = cells[0], held = zeros
-  for i in 1..cells.size - 1 {
-    here = cells[i]
-    staying = excess(here, room_within(@shape, ahead))
-    cells[i] = plus(minus(here, staying), held)
-    (ahead, held) = (here, staying)
-  }
-
-  cells[cells.size - 1] = plus(cells[cells.size - 1], held)
-}
-
 // Moves traffic into the fork, and the through traffic on from there. This comes after all that
 // feeds this link, and before the next link along, which changes the room at its own gate.
-pub inline fn Link.advance(edit self, edit tape: [Row], second: Second, bit: Row) {
+pub inline fn Link.advance(
+  edit self,
+  edit tape: [Row],
+  second: Second,
+  bit: Row,
+  edit groups: List<Group>,
+) {
   edit front = tape[@front + second..][..2]
   forking = lower(front[0], room(@shape, @fork))
   front[1] = plus(front[1], minus(front[0], forking))
@@ -74,15 +115,20 @@ pub inline fn Link.advance(edit self, edit tape: [Row], second: Second, bit: Row
   not_left = minus(forking, share_of(forking, @left_share))
   straight = minus(not_left, share_of(not_left, @right_share))
   @fork = plus(forking, @through.advance(edit tape, second, bit, straight))
+  if any_over(tape[@watched + second], same(@shape.passes)) {
+    hint.cold_path()
+    @extend(edit groups)
+  }
 }
 
-pub inline fn Link.end_span(edit self, edit tape: [Row], span: Span) {
+pub inline fn Link.end_span(edit self, edit tape: [Row], span: Span, edit groups: List<Group>) {
   edit own = tape[@front..@entry.at + max_span]
   var forked = @forked
   for row in own[..span] { forked = wide_plus(forked, row) }
   @forked = forked
   for i in 0..own.size - max_span { own[i] = own[i + span] }
   for i in own.size - max_span..own.size { own[i] = zeros }
+  @retract(tape, edit groups)
 }
 
 // Traffic has spent one second moving for each cell that it has entered. This counts all that has
@@ -91,6 +137,23 @@ pub fn Link.seconds_moving(self, road: Road, tape: [Row], lane: Size) -> Int {
   var total = Int(@forked[lane]) * road.ways[@way].length() - @through.cells_to_go(lane)
   for at in @front..@entry.at { total += Int(tape[at][lane]) * (@entry.at - at) }
   total
+}
+
+// Some cells of a trunk, behind the one that starts a span at `ahead`.
+pub type Group { ahead: Size, shape: Shape }
+
+// Holds back what has no room in the next cell. This comes before anything changes the cell ahead.
+pub inline fn Group.hold_back(self, edit tape: [Row], second: Second) {
+  edit cells = tape[@ahead + second..][..group_size + 2]
+  var ahead = cells[0], held = zeros
+  for i in 1..=group_size {
+    here = cells[i]
+    staying = excess(here, room_within(@shape, ahead))
+    cells[i] = plus(minus(here, staying), held)
+    (ahead, held) = (here, staying)
+  }
+
+  cells[group_size + 1] = plus(cells[group_size + 1], held)
 }
 
 // A link's bay for left or right turns.

@@ -39,6 +39,10 @@ fn Shape.of(millimeters: Int, lanes: Int, saturation: Int) -> Shape {
   Shape { holds: u16(holds), passes: u16(passes), wave: u16(wave) }
 }
 
+// Whether a cell that holds a second's full flow has room for another. If so, traffic only queues
+// behind a red light or another queue.
+pub fn Shape.keeps_full_flow(self) -> Bool { @holds > 2 * Int(@passes) }
+
 pub fn Shape.room_when_empty(self) -> u16 { min(u16((Int(@holds) * @wave) >> 16), @passes) }
 
 // The cells from `first` to `last`, both included, in the order that traffic crosses them.

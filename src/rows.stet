@@ -3,6 +3,7 @@
 // The wrapping operators keep overflow tests out of the vector code. They never wrap, except where
 // a comment says so: a cell never holds more than its Shape's u16, and no more is taken from a cell
 // than it holds.
+import masks
 import ./road { Shape, Share }
 
 pub const width = 32
@@ -39,6 +40,14 @@ pub inline fn lower(a: Row, b: Row) -> Row {
   for k in 0..width { result[k] = min(a[k], b[k]) }
   result
 }
+
+pub inline fn higher(a: Row, b: Row) -> Row {
+  var result = zeros
+  for k in 0..width { result[k] = max(a[k], b[k]) }
+  result
+}
+
+pub inline fn any_over(a: Row, b: Row) -> Bool { masks.bitmask_x32(k => a[k] > b[k]) != 0 }
 
 pub inline fn wide_plus(total: WideRow, row: Row) -> WideRow {
   var result = total

@@ -64,6 +64,33 @@ fn random_approach(edit rng: random.Rng, speed: Int, is_entrance: Bool) -> Text 
   "{options} arrivals {pick(edit rng, rates)} {pick(edit rng, rates)}"
 }
 
+// A quarter of an hour of ordinary traffic with surges and lulls, so that queues come and go.
+pub fn random_peak(edit rng: random.Rng) -> Avenue {
+  count = 2 + rng.below(2)
+  var text = "speed {pick(edit rng, [26, 36, 50, 70])}\nlanes {1 + rng.below(3)}\n"
+  text += "clearance 1\nmin-green 2\ncycle 10 {pick(edit rng, [30, 50, 90, 300])}\n"
+  text += "times 8:00 8:02 8:03 8:07 8:09 8:14 8:15\n"
+  for i in 0..count {
+    if i > 0 { text += "block {pick(edit rng, [70, 90, 150, 260])}\n" }
+    text += "intersection Number {i}\ncrossing avenue 2 street 2\n"
+    for heading in Heading.all {
+      text += "{heading.name} left {pick(edit rng, [0, 3, 8, 30])} right {rng.below(25)}"
+      text += " bay {pick(edit rng, [10, 30, 40, 55, 70])}"
+      if heading is :eastbound and i > 0 or heading is :westbound and i < count - 1 {
+        text += "\n"
+        continue
+      }
+
+      most =
+        pick(edit rng, if heading.is_on_avenue() { [600, 1500, 3000] } else { [90, 400, 1800] })
+      rates = List.filled_by(6, _ => "{pick(edit rng, [0, most / 7, most / 3, most])}")
+      text += " arrivals {rates.join(" ")}\n"
+    }
+  }
+
+  reader.read_avenue(text)
+}
+
 pub fn random_plan(edit rng: random.Rng, avenue: Avenue) -> Plan {
   cycle = rng.between(avenue.shortest_cycle(), avenue.settings.longest_cycle)
   var wishes = List<Choice>()

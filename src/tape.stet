@@ -7,11 +7,15 @@ import ./lights { Second, Span, max_span }
 import ./road { Road, Way }
 import ./rows { Row, TotalRow, WideRow, plus, same, wide_plus, width, zeros }
 
+// A trunk's cells are worked on this many at a time, so a gate has spare rows for the overhang.
+pub const group_size = 4
+const gate_rows = max_span + group_size
+
 pub data Gate { at: Size }
 
 pub inline fn Gate.slot(self, second: Second) -> Int { @at + second }
 
-pub inline fn Gate.room(self) -> Int { @at + max_span }
+pub inline fn Gate.room(self) -> Int { @at + gate_rows }
 
 pub inline fn Gate.admit(self, edit tape: [Row], second: Second, amount: Row) {
   tape[@slot(second)] = plus(tape[@slot(second)], amount)
@@ -19,7 +23,7 @@ pub inline fn Gate.admit(self, edit tape: [Row], second: Second, amount: Row) {
 
 fn add_gate(edit tape: List<Row>, room: u16) -> Gate {
   gate = Gate { at: tape.size }
-  tape.grow_by(max_span, zeros)
+  tape.grow_by(gate_rows, zeros)
   tape.push(same(room))
   gate
 }
