@@ -25,20 +25,31 @@ pub fn delays(road: Road, plans: [Plan]) -> List<Int> {
 
 type Batch {
   phase: Phase,
+  now: Size,  // How many seconds have been run.
   departures: Departures,
   tape: List<Row>,
   exits: List<Gate>,
   entrances: List<Entrance>,
-  links: List<Link>,    // Each comes before the one that it feeds.
-  groups: List<Group>,  // Each comes after the one that's ahead of it.
+  busy_entrances: List<Size>,  // Those that aren't counted in this span.
+  links: List<Link>,           // Each comes before the one that it feeds.
+  groups: List<Group>,         // Each comes after the one that's ahead of it.
   turn_bays: List<TurnBay>,
 }
 
 fn run_batch(road: Road, plans: [Plan]) -> TotalRow {
-  var batch = Batch.new(road, plans), arrived = 0, seconds_since_arrival = 0
+  var batch = Batch.new(road, plans)
+  for end in batch.stage_ends(road) {
+    for edit entrance in batch.entrances { entrance.note_arrivals(road, batch.now) }
+    batch.run(road, road.period_at(batch.now).arrivals, end)
+  }
+
+  for edit entrance in batch.entrances {
+    if entrance.is_counted { entrance.stop_counting(road, batch.phase, batch.now) }
+  }
+
+  var arrived = 0, seconds_since_arrival = 0
   for period in road.periods {
     seconds = period.end - period.start
-    batch.run(period.arrivals, seconds)
     each_second = period.arrivals.sum()
     seconds_since_arrival += arrived * seconds + each_second * (seconds * (seconds + 1) / 2)
     arrived += each_second * seconds
@@ -59,10 +70,12 @@ fn Batch.new(road: Road, plans: [Plan]) -> Batch {
   (layout, rows) = tape.lay_out(road)
   var batch = Batch {
     phase: Phase.start(plans),
+    now: 0,
     departures: Departures.new(),
     tape: rows,
     exits: layout.exits,
     entrances: [],
+    busy_entrances: [],
     links: [],
     groups: [],
     turn_bays: [],
@@ -96,26 +109,63 @@ fn Batch.seconds_moving(self, road: Road, lane: Size) -> Int {
     - @turn_bays.sum(turn => turn.bay.cells_to_go(lane))
 }
 
-simd fn Batch.run(edit self, arrivals: [PerHour], seconds: Int) {
-  longest = @phase.longest_span()
-  var remaining = seconds
-  while remaining > 0 {
-    span: Span = min(remaining, longest)
-    for edit entrance in @entrances { entrance.begin_span(@phase) }
-    for edit link in @links { link.begin_span(@phase) }
-    for edit turn in @turn_bays { turn.begin_span(@phase) }
+// A stage ends when a period does, and when the next one's traffic first reaches a stop line.
+fn Batch.stage_ends(self, road: Road) -> List<Size> {
+  lags = Set.of(@entrances.map(entrance => entrance.seconds_to_cross()))
+  var ends = List<Size>()
+  for period in road.periods {
+    ends.push(period.end - road.start())
+    for lag in lags {
+      ends.push(min(period.start + lag, road.end()) - road.start())
+    }
+  }
 
-    for second in 0..span {
-      bit = bit_of(second)
-      for edit entrance in @entrances { entrance.advance(edit @tape, second, bit, arrivals) }
-      for group in reverse @groups { group.hold_back(edit @tape, second) }
-      for edit link in @links { link.advance(edit @tape, second, bit, edit @groups) }
-      for edit turn in @turn_bays { turn.advance(edit @links, edit @tape, second, bit) }
+  ends.sort()
+  ends.dedup()
+  ends
+}
+
+simd fn Batch.run(edit self, road: Road, arrivals: [PerHour], end: Size) {
+  while @now < end {
+    planned: Span = min(end - @now, @phase.longest_span)
+    @begin_span(road, planned)
+    span = @run_span(arrivals, planned)
+    if span < planned {
+      for edit entrance in @entrances { entrance.cut_span(span) }
     }
 
     for edit link in @links { link.end_span(edit @tape, span, edit @groups) }
     @departures.count(edit @tape, @exits, span)
     @phase.advance(span)
-    remaining -= span
+    @now += span
   }
+}
+
+inline fn Batch.begin_span(edit self, road: Road, span: Span) {
+  @busy_entrances.clear()
+  for i, edit entrance in @entrances {
+    entrance.begin_span(road, edit @tape, @phase, @now, span)
+    if not entrance.is_counted { @busy_entrances.push(i) }
+  }
+
+  for edit link in @links { link.begin_span(@phase) }
+  for edit turn in @turn_bays { turn.begin_span(@phase) }
+}
+
+// Returns how many seconds it ran. It stops early if a counted street is about to be held up.
+inline fn Batch.run_span(edit self, arrivals: [PerHour], span: Span) -> Span {
+  for second in 0..span {
+    bit = bit_of(second)
+    for i in @busy_entrances { @entrances[i].advance(edit @tape, second, bit, arrivals) }
+    for group in reverse @groups { group.hold_back(edit @tape, second) }
+    var has_room = true
+    for edit link in @links {
+      if not link.advance(edit @tape, second, bit, edit @groups) { has_room = false }
+    }
+
+    for edit turn in @turn_bays { turn.advance(edit @links, edit @tape, second, bit) }
+    if not has_room { return second + 1 }
+  }
+
+  span
 }

@@ -11,7 +11,13 @@ pub type Span = Int where 0 <= it <= max_span
 pub type Second = Int where 0 <= it < max_span
 
 // How far each plan is into its cycle.
-pub type Phase { cycle: Row, now: Row }
+pub type Phase {
+  cycle: Row,
+  now: Row,
+  pub readonly longest_cycle: Size,
+  // A span can't be longer than a cycle, since `greens` only looks as far as the next green.
+  pub readonly longest_span: Span,
+}
 
 // Any lanes that are left over repeat the last plan.
 fn by_lane(plans: [Plan], value: fn(Plan) -> Int) -> Row {
@@ -21,14 +27,19 @@ fn by_lane(plans: [Plan], value: fn(Plan) -> Int) -> Row {
 }
 
 pub fn Phase.start(plans: [Plan]) -> Phase {
-  Phase { cycle: by_lane(plans, plan => plan.cycle), now: zeros }
+  var longest_cycle: Size = 0, longest_span: Span = max_span
+  for plan in plans {
+    longest_cycle = max(longest_cycle, plan.cycle)
+    longest_span = min(longest_span, plan.cycle)
+  }
+
+  Phase { cycle: by_lane(plans, plan => plan.cycle), now: zeros, longest_cycle, longest_span }
 }
 
-// A span can't be longer than a cycle, since `greens` only looks as far as the next green.
-pub fn Phase.longest_span(self) -> Span {
-  var longest: Span = max_span
-  for cycle in @cycle { longest = min(longest, Int(cycle)) }
-  longest
+pub fn Phase.earlier(self, seconds: Size) -> Phase {
+  var now = zeros
+  for k in 0..width { now[k] = u16((@now[k] - seconds).floor_mod(@cycle[k])) }
+  Phase { ..self, now }
 }
 
 pub inline fn Phase.advance(edit self, span: Span) {

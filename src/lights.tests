@@ -11,7 +11,7 @@ test "a span's bits are the seconds in which the timing is green" (seed: u32) {
   light = Light.of(plans, way, turn)
   var phase = Phase.start(plans), now = 0
   while now < 700 {
-    span = rng.between(1, phase.longest_span())
+    span = rng.between(1, phase.longest_span)
     greens = light.greens(phase)
     for second in 0..span {
       allowed = if_green(same(1), greens, bit_of(second))
@@ -23,5 +23,6 @@ test "a span's bits are the seconds in which the timing is green" (seed: u32) {
 
     phase.advance(span)
     now += span
+    expect phase.earlier(now) == Phase.start(plans)
   }
 }

@@ -48,7 +48,7 @@ pub fn Link.new(
   entry = layout.entry(index)
   var link = Link {
     fork: zeros,
-    through: Bay.new(way, :through, plans, layout),
+    through: Bay.new(way, :through, way.trunk.shape.passes, plans, layout),
     forked: [0; width],
     front: entry.at - way.trunk.size(),
     entry,
@@ -99,18 +99,20 @@ pub inline fn Link.begin_span(edit self, phase: Phase) { @through.begin_span(pha
 
 // Moves traffic into the fork, and the through traffic on from there. This comes after all that
 // feeds this link, and before the next link along, which changes the room at its own gate.
+// Returns whether the gate has room for what the counted streets will send in the next second.
 pub inline fn Link.advance(
   edit self,
   edit tape: [Row],
   second: Second,
   bit: Row,
   edit groups: List<Group>,
-) {
+) -> Bool {
   edit front = tape[@front + second..][..2]
   forking = lower(front[0], room(@shape, @fork))
   front[1] = plus(front[1], minus(front[0], forking))
   front[0] = forking
-  tape[@entry.room()] = room(@shape, tape[@entry.slot(second)])
+  space = room(@shape, tape[@entry.slot(second)])
+  tape[@entry.room()] = space
 
   not_left = minus(forking, share_of(forking, @left_share))
   straight = minus(not_left, share_of(not_left, @right_share))
@@ -119,6 +121,8 @@ pub inline fn Link.advance(
     hint.cold_path()
     @extend(edit groups)
   }
+
+  not any_over(tape[@entry.slot(second) + 1], space)
 }
 
 pub inline fn Link.end_span(edit self, edit tape: [Row], span: Span, edit groups: List<Group>) {
@@ -171,7 +175,12 @@ pub fn TurnBay.new(way: Way, turn: Turn, link: Size, plans: [Plan], layout: Layo
     (way.left_share, way.right_share)
   }
 
-  TurnBay { bay: Bay.new(way, turn, plans, layout), link, taken_first, share }
+  TurnBay {
+    bay: Bay.new(way, turn, way.trunk.shape.passes, plans, layout),
+    link,
+    taken_first,
+    share,
+  }
 }
 
 pub inline fn TurnBay.begin_span(edit self, phase: Phase) { @bay.begin_span(phase) }

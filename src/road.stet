@@ -8,6 +8,7 @@
 //           trunk               [ ][ ][ ]|  right
 import ./avenue { Avenue, PerHour, TimeOfDay }
 import ./compass { Heading, Turn }
+import ./traffic
 
 // Traffic is counted in parts of a vehicle. At this size, one vehicle an hour is exactly one part a
 // second, so arrivals are never rounded.
@@ -72,6 +73,11 @@ pub data Way {
 
 pub fn Way.has_traffic(self) -> Bool { @bays.any(bay => bay.is_used) }
 
+// How much of what enters the fork takes each turn. None of the three falls as the amount rises.
+pub fn Way.split(self, amount: Size) -> [Size; 3] {
+  traffic.split(amount, @left_share, @right_share)
+}
+
 // How many cells a vehicle crosses on this approach, whichever way it turns.
 pub fn Way.length(self) -> Int { @trunk.size() + 1 + @bays[0].cells.size() }
 
@@ -108,6 +114,16 @@ pub fn Road.of(avenue: Avenue) -> Road {
 pub fn Road.start(self) -> TimeOfDay { @periods[0].start }
 
 pub fn Road.end(self) -> TimeOfDay { @periods[@periods.size - 1].end }
+
+pub fn Road.period_at(self, second: Size) -> read Period {
+  time = @start() + second
+  @periods[@periods.partition_point(period => period.end <= time)]
+}
+
+// What arrives at a Way in one second of the run. Nothing arrives before it starts.
+pub fn Road.arrivals_at(self, way: Size, second: Int) -> PerHour {
+  if second < 0 { 0 } else { @period_at(second).arrivals[way] }
+}
 
 // Leaves out the arrivals before one time and after another.
 pub fn Road.narrow(edit self, start: TimeOfDay, end: TimeOfDay) {

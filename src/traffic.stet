@@ -155,7 +155,7 @@ fn room(shape: Shape, held: Size) -> Size {
 }
 
 // Divides traffic among the turns. What's rounded off a turn goes straight on.
-fn split(amount: Size, left_share: Share, right_share: Share) -> [Size; 3] {
+pub fn split(amount: Size, left_share: Share, right_share: Share) -> [Size; 3] {
   claim result[0] + result[1] + result[2] == amount
 
   // Nothing goes to a movement that has no share, since it would never get a green.
