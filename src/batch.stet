@@ -8,11 +8,12 @@ import ./avenue { PerHour }
 import ./compass { Turn }
 import ./entrances { Entrance }
 import ./lights { Phase, Span, bit_of }
-import ./links { Group, Link, TurnBay }
+import ./links { Group, Link }
 import ./plan { Plan }
 import ./road { Road, way_index }
 import ./rows { Row, TotalRow, width }
 import ./tape { Departures, Gate }
+import ./turns { Turns }
 
 // Returns each plan's delay, using all the cores.
 pub fn delays(road: Road, plans: [Plan]) -> List<Int> {
@@ -30,10 +31,11 @@ type Batch {
   tape: List<Row>,
   exits: List<Gate>,
   entrances: List<Entrance>,
-  busy_entrances: List<Size>,  // Those that aren't counted in this span.
-  links: List<Link>,           // Each comes before the one that it feeds.
-  groups: List<Group>,         // Each comes after the one that's ahead of it.
-  turn_bays: List<TurnBay>,
+  busy_entrances: List<Size>,      // Those that aren't counted in this span.
+  links: List<Link>,               // Each comes before the one that it feeds.
+  groups: List<Group>,             // Each comes after the one that's ahead of it.
+  turns: List<Turns>,              // One for each link.
+  busy_turns: List<(Size, Size)>,  // The link and side of each that isn't counted in this span.
 }
 
 fn run_batch(road: Road, plans: [Plan]) -> TotalRow {
@@ -46,6 +48,8 @@ fn run_batch(road: Road, plans: [Plan]) -> TotalRow {
   for edit entrance in batch.entrances {
     if entrance.is_counted { entrance.stop_counting(road, batch.phase, batch.now) }
   }
+
+  for edit turns in batch.turns { turns.stop_counting(batch.phase, batch.now) }
 
   var arrived = 0, seconds_since_arrival = 0
   for period in road.periods {
@@ -78,7 +82,8 @@ fn Batch.new(road: Road, plans: [Plan]) -> Batch {
     busy_entrances: [],
     links: [],
     groups: [],
-    turn_bays: [],
+    turns: [],
+    busy_turns: [],
   }
 
   for i, way in road.ways {
@@ -90,12 +95,7 @@ fn Batch.new(road: Road, plans: [Plan]) -> Batch {
   last = road.ways.size / 4 - 1
   for i in 1..=last {
     for index in [way_index(i, :eastbound), way_index(last - i, :westbound)] {
-      way = road.ways[index]
-      for turn in [Turn.left, :right] {
-        if not way.bays[Int(turn)].is_used { continue }
-        batch.turn_bays.push(TurnBay.new(way, turn, batch.links.size, plans, layout))
-      }
-
+      batch.turns.push(Turns.new(road.ways[index], plans, batch.phase, layout))
       batch.links.push(Link.new(road, index, plans, layout, edit batch.groups))
     }
   }
@@ -106,7 +106,7 @@ fn Batch.new(road: Road, plans: [Plan]) -> Batch {
 fn Batch.seconds_moving(self, road: Road, lane: Size) -> Int {
   @entrances.sum(entrance => entrance.seconds_moving(road, lane))
     + @links.sum(link => link.seconds_moving(road, @tape, lane))
-    - @turn_bays.sum(turn => turn.bay.cells_to_go(lane))
+    - @turns.sum(turns => turns.cells_to_go(lane))
 }
 
 // A stage ends when a period does, and when the next one's traffic first reaches a stop line.
@@ -134,7 +134,11 @@ simd fn Batch.run(edit self, road: Road, arrivals: [PerHour], end: Size) {
       for edit entrance in @entrances { entrance.cut_span(span) }
     }
 
-    for edit link in @links { link.end_span(edit @tape, span, edit @groups) }
+    for i, edit link in @links {
+      @turns[i].end_span(link, edit @tape, span)
+      link.end_span(edit @tape, span, edit @groups)
+    }
+
     @departures.count(edit @tape, @exits, span)
     @phase.advance(span)
     @now += span
@@ -149,7 +153,13 @@ inline fn Batch.begin_span(edit self, road: Road, span: Span) {
   }
 
   for edit link in @links { link.begin_span(@phase) }
-  for edit turn in @turn_bays { turn.begin_span(@phase) }
+  @busy_turns.clear()
+  for i, edit turns in @turns {
+    turns.begin_span(@phase, @now)
+    for side in 0..2 {
+      if not turns.is_counted(side) { @busy_turns.push((i, side)) }
+    }
+  }
 }
 
 // Returns how many seconds it ran. It stops early if a counted street is about to be held up.
@@ -163,7 +173,10 @@ inline fn Batch.run_span(edit self, arrivals: [PerHour], span: Span) -> Span {
       if not link.advance(edit @tape, second, bit, edit @groups) { has_room = false }
     }
 
-    for edit turn in @turn_bays { turn.advance(edit @links, edit @tape, second, bit) }
+    for (i, side) in @busy_turns {
+      @turns[i].advance(side, edit @links[i], edit @tape, second, bit)
+    }
+
     if not has_room { return second + 1 }
   }
 

@@ -26,7 +26,7 @@ import ./tape { Gate, Layout, group_size }
 pub type Link {
   fork: Row,  // The sum of its three parts.
   through: Bay,
-  forked: WideRow,  // A day at the highest flow fits in a u32.
+  total_forked: WideRow,  // A day at the highest flow fits in a u32.
   front: Size,
   entry: Gate,
   reach: Size,    // Where the last cell that's worked on starts a span. It may be in the gate.
@@ -49,7 +49,7 @@ pub fn Link.new(
   var link = Link {
     fork: zeros,
     through: Bay.new(way, :through, way.trunk.shape.passes, plans, layout),
-    forked: [0; width],
+    total_forked: [0; width],
     front: entry.at - way.trunk.size(),
     entry,
     reach: entry.at - way.trunk.size(),
@@ -125,11 +125,17 @@ pub inline fn Link.advance(
   not any_over(tape[@entry.slot(second) + 1], space)
 }
 
+// What entered the fork in each second of the span so far.
+pub inline fn Link.forked(self, tape: [Row]) -> [Row] { tape[@front..][..max_span] }
+
+// The fork's room is shared with what's stuck in front of a turn's bay.
+pub inline fn Link.leave_in_fork(edit self, stuck: Row) { @fork = plus(@fork, stuck) }
+
 pub inline fn Link.end_span(edit self, edit tape: [Row], span: Span, edit groups: List<Group>) {
   edit own = tape[@front..@entry.at + max_span]
-  var forked = @forked
+  var forked = @total_forked
   for row in own[..span] { forked = wide_plus(forked, row) }
-  @forked = forked
+  @total_forked = forked
   for i in 0..own.size - max_span { own[i] = own[i + span] }
   for i in own.size - max_span..own.size { own[i] = zeros }
   @retract(tape, edit groups)
@@ -138,7 +144,7 @@ pub inline fn Link.end_span(edit self, edit tape: [Row], span: Span, edit groups
 // Traffic has spent one second moving for each cell that it has entered. This counts all that has
 // turned as having reached the stop line.
 pub fn Link.seconds_moving(self, road: Road, tape: [Row], lane: Size) -> Int {
-  var total = Int(@forked[lane]) * road.ways[@way].length() - @through.cells_to_go(lane)
+  var total = Int(@total_forked[lane]) * road.ways[@way].length() - @through.cells_to_go(lane)
   for at in @front..@entry.at { total += Int(tape[at][lane]) * (@entry.at - at) }
   total
 }
@@ -158,43 +164,4 @@ pub inline fn Group.hold_back(self, edit tape: [Row], second: Second) {
   }
 
   cells[group_size + 1] = plus(cells[group_size + 1], held)
-}
-
-// A link's bay for left or right turns.
-pub type TurnBay {
-  pub readonly bay: Bay,
-  link: Size,
-  taken_first: Share,  // A right turn's share is of what doesn't turn left.
-  share: Share,
-}
-
-pub fn TurnBay.new(way: Way, turn: Turn, link: Size, plans: [Plan], layout: Layout) -> TurnBay {
-  (taken_first, share) = if turn is :left {
-    (u16(0), way.left_share)
-  } else {
-    (way.left_share, way.right_share)
-  }
-
-  TurnBay {
-    bay: Bay.new(way, turn, way.trunk.shape.passes, plans, layout),
-    link,
-    taken_first,
-    share,
-  }
-}
-
-pub inline fn TurnBay.begin_span(edit self, phase: Phase) { @bay.begin_span(phase) }
-
-// This comes after its link's `advance`.
-pub inline fn TurnBay.advance(
-  edit self,
-  edit links: [Link],
-  edit tape: [Row],
-  second: Second,
-  bit: Row,
-) {
-  edit link = links[@link]
-  forking = tape[link.front + second]
-  joining = share_of(minus(forking, share_of(forking, @taken_first)), @share)
-  link.fork = plus(link.fork, @bay.advance(edit tape, second, bit, joining))
 }
