@@ -3,7 +3,6 @@
 // It makes the same moves as traffic.stet. But adding up what stood still in each cell would double
 // the work, so the delay is worked out as the time that all the traffic spent here, less the
 // seconds in which it moved. That only needs a count at each fork and at the exits.
-import parallel
 import ./avenue { PerHour }
 import ./compass { Turn }
 import ./entrances { Entrance }
@@ -11,18 +10,9 @@ import ./lights { Phase, Span, bit_of }
 import ./links { Group, Link }
 import ./plan { Plan }
 import ./road { Road, way_index }
-import ./rows { Row, TotalRow, width }
+import ./rows { Row, width }
 import ./tape { Departures, Gate }
 import ./turns { Turns }
-
-// Returns each plan's delay, using all the cores.
-pub fn delays(road: Road, plans: [Plan]) -> List<Int> {
-  batches = parallel.filled_by(plans.size.ceil_div(width), i => {
-    run_batch(road, plans[i * width..].first_items(width))
-  })
-
-  List.filled_by(plans.size, i => batches[i / width][i % width])
-}
 
 type Batch {
   phase: Phase,
@@ -38,7 +28,7 @@ type Batch {
   busy_turns: List<(Size, Size)>,  // The link and side of each that isn't counted in this span.
 }
 
-fn run_batch(road: Road, plans: [Plan]) -> TotalRow {
+pub fn delays(road: Road, plans: [Plan]) -> List<Int> {
   var batch = Batch.new(road, plans)
   for end in batch.stage_ends(road) {
     for edit entrance in batch.entrances { entrance.note_arrivals(road, batch.now) }
@@ -59,13 +49,9 @@ fn run_batch(road: Road, plans: [Plan]) -> TotalRow {
     arrived += each_second * seconds
   }
 
-  var result = [0; width]
-  for lane in 0..plans.size {
-    result[lane] =
-      seconds_since_arrival - batch.departures.seconds_gone[lane] - batch.seconds_moving(road, lane)
-  }
-
-  result
+  List.filled_by(plans.size, lane => {
+    seconds_since_arrival - batch.departures.seconds_gone[lane] - batch.seconds_moving(road, lane)
+  })
 }
 
 fn Batch.new(road: Road, plans: [Plan]) -> Batch {

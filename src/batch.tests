@@ -23,14 +23,3 @@ test "each lane gets the delay of a plain run, as queues come and go" (seed: u32
   plans = List.filled_by(1 + rng.below(3), _ => samples.random_plan(edit rng, avenue))
   expect delays(road, plans) == plain_delays(road, plans)
 }
-
-test "plans keep their order across batches, and a batch needn't be full" {
-  avenue = samples.straight_pair(100, 900, "0:02")
-  road = Road.of(avenue)
-  plans =
-    List.filled_by(2 * width + 1, i => samples.simple_plan(avenue, 40 + i, [(0, 25), (i, 25)]))
-  found = delays(road, plans)
-  expect found == plain_delays(road, plans)
-  expect Set.of(found).size > width
-  expect delays(road, []).is_empty()
-}

@@ -41,7 +41,7 @@ pub fn Loads.of(avenue: Avenue, road: Road) -> Loads {
   Loads { by_way }
 }
 
-fn Loads.at(self, intersection: Size, heading: Heading, turn: Turn) -> F64 {
+pub fn Loads.at(self, intersection: Size, heading: Heading, turn: Turn) -> F64 {
   @by_way[way_index(intersection, heading)][Int(turn)]
 }
 

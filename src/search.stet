@@ -2,12 +2,12 @@
 // keeps the best of the old and the new.
 import random
 import ./avenue { Avenue }
-import ./batch
 import ./compass { Heading, Signal }
-import ./guess { Loads, Wave }
+import ./guess { Wave }
 import ./plan { Plan }
 import ./road { Road, rounded_ratio }
 import ./timing { Choice, Cycle, Needs }
+import ./trials { Trials }
 
 const max_survivors = 48
 
@@ -23,7 +23,7 @@ pub data Scored { plan: Plan, delay: Int }
 
 pub type Search {
   effort: Effort,
-  road: Road,
+  trials: Trials,
   needs: List<Needs>,
   shortest_cycle: Cycle,
   longest_cycle: Cycle,
@@ -36,7 +36,7 @@ pub type Search {
 pub fn Search.start(avenue: Avenue, road: Road, effort: Effort) -> Search {
   var search = Search {
     effort,
-    road,
+    trials: Trials.new(avenue, road),
     needs: avenue.all_needs(),
     shortest_cycle: avenue.shortest_cycle(),
     longest_cycle: avenue.settings.longest_cycle,
@@ -45,11 +45,10 @@ pub fn Search.start(avenue: Avenue, road: Road, effort: Effort) -> Search {
     rounds_done: 0,
   }
 
-  loads = Loads.of(avenue, road)
   cycle_count = search.longest_cycle - search.shortest_cycle + 1
   plans = List.filled_by(effort.plans_per_round, i => {
     cycle = search.shortest_cycle + i * cycle_count / effort.plans_per_round
-    guess.first_guess(avenue, road, loads, cycle, Wave.all[i % Wave.all.size])
+    guess.first_guess(avenue, road, search.trials.loads, cycle, Wave.all[i % Wave.all.size])
   })
 
   search.compete(plans)
@@ -72,7 +71,7 @@ pub fn Search.improve(edit self) {
 }
 
 fn Search.compete(edit self, take plans: List<Plan>) {
-  delays = batch.delays(@road, plans)
+  delays = @trials.delays(plans)
   var field = replace(edit @survivors, [])
   for i, plan in take plans { field.push(Scored { plan, delay: delays[i] }) }
   @survivors = select(field, @spacing())

@@ -1,3 +1,4 @@
+import ./batch
 import ./samples
 import ./traffic
 
