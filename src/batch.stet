@@ -3,44 +3,47 @@
 // It makes the same moves as traffic.stet. But adding up what stood still in each cell would double
 // the work, so the delay is worked out as the time that all the traffic spent here, less the
 // seconds in which it moved. That only needs a count at each fork and at the exits.
-import ./avenue { PerHour }
-import ./compass { Turn }
-import ./entrances { Entrance }
-import ./lights { Phase, Span, bit_of }
+import ./bays { Bay, Tick }
+import ./entrances { Entrance, EntranceCells }
+import ./lights { Phase, Span, bit_of, max_span }
 import ./links { Group, Link }
 import ./plan { Plan }
 import ./road { Road, way_index }
-import ./rows { Row, width }
+import ./rows { Row, width, zeros }
 import ./tape { Departures, Gate }
-import ./turns { Turns }
+import ./turns { History, TurnCells, Turns }
 
 type Batch {
-  phase: Phase,
-  now: Size,  // How many seconds have been run.
   departures: Departures,
+  phase: Phase,
+  now: Size,        // How many seconds have been run.
+  rows: List<Row>,  // The forks and the bays.
   tape: List<Row>,
   exits: List<Gate>,
   entrances: List<Entrance>,
-  busy_entrances: List<Size>,      // Those that aren't counted in this span.
-  links: List<Link>,               // Each comes before the one that it feeds.
-  groups: List<Group>,             // Each comes after the one that's ahead of it.
-  turns: List<Turns>,              // One for each link.
-  busy_turns: List<(Size, Size)>,  // The link and side of each that isn't counted in this span.
+  history: History,
+
+  // These are by link.
+  links: List<Link>,
+  ways: List<Size>,
+  through_bays: List<Bay>,
+  turns: List<Turns>,
+
+  // What has to be worked on in each second of this span, besides the links.
+  busy_entrances: List<EntranceCells>,
+  groups: List<Group>,  // Each comes after the one that's ahead of it.
+  full_links: List<Size>,
+  busy_turns: List<TurnCells>,
 }
 
 pub fn delays(road: Road, plans: [Plan]) -> List<Int> {
   var batch = Batch.new(road, plans)
   for end in batch.stage_ends(road) {
     for edit entrance in batch.entrances { entrance.note_arrivals(road, batch.now) }
-    batch.run(road, road.period_at(batch.now).arrivals, end)
+    batch.run(road, end)
   }
 
-  for edit entrance in batch.entrances {
-    if entrance.is_counted { entrance.stop_counting(road, batch.phase, batch.now) }
-  }
-
-  for edit turns in batch.turns { turns.stop_counting(batch.phase, batch.now) }
-
+  batch.stop_counting(road)
   var arrived = 0, seconds_since_arrival = 0
   for period in road.periods {
     seconds = period.end - period.start
@@ -57,42 +60,52 @@ pub fn delays(road: Road, plans: [Plan]) -> List<Int> {
 fn Batch.new(road: Road, plans: [Plan]) -> Batch {
   require 1 <= plans.size <= width
 
-  (layout, rows) = tape.lay_out(road)
-  var batch = Batch {
-    phase: Phase.start(plans),
-    now: 0,
+  (layout, tape_rows) = tape.lay_out(road)
+  var rows = List<Row>(), entrances = List<Entrance>(), ways = List<Size>()
+  for i, way in road.ways {
+    if not way.is_entrance {
+      ways.push(i)
+    } else if way.has_traffic() {
+      entrances.push(Entrance.new(road, i, plans, layout, edit rows))
+    }
+  }
+
+  var links = List<Link>(), through_bays = List<Bay>(), groups = List<Group>()
+  for i in ways {
+    way = road.ways[i]
+    fork = u32(rows.size)
+    rows.push(zeros)
+    through = Bay.new(way, :through, way.trunk.shape.passes, plans, layout, edit rows)
+    links.push(Link.new(way, layout.entry(i), fork, through, edit groups))
+    through_bays.push(through)
+  }
+
+  var turns = List<Turns>()
+  for link, i in ways {
+    turns.push(Turns.new(road.ways[i], u32(link), links[link].fork, plans, layout, edit rows))
+  }
+
+  // A span's full flow has to fit in a u16.
+  most_passing = road.ways.map(way => way.trunk.shape.passes).max() else panic("there are ways")
+  phase = Phase.start(plans, min(u16.max_value() / most_passing, max_span))
+  Batch {
     departures: Departures.new(),
-    tape: rows,
+    phase,
+    now: 0,
+    rows,
+    tape: tape_rows,
     exits: layout.exits,
-    entrances: [],
+    entrances,
+    history: History.new(turns, phase),
+    links,
+    ways,
+    through_bays,
+    turns,
     busy_entrances: [],
-    links: [],
-    groups: [],
-    turns: [],
+    groups,
+    full_links: [],
     busy_turns: [],
   }
-
-  for i, way in road.ways {
-    if way.is_entrance and way.has_traffic() {
-      batch.entrances.push(Entrance.new(road, i, plans, layout))
-    }
-  }
-
-  last = road.ways.size / 4 - 1
-  for i in 1..=last {
-    for index in [way_index(i, :eastbound), way_index(last - i, :westbound)] {
-      batch.turns.push(Turns.new(road.ways[index], plans, batch.phase, layout))
-      batch.links.push(Link.new(road, index, plans, layout, edit batch.groups))
-    }
-  }
-
-  batch
-}
-
-fn Batch.seconds_moving(self, road: Road, lane: Size) -> Int {
-  @entrances.sum(entrance => entrance.seconds_moving(road, lane))
-    + @links.sum(link => link.seconds_moving(road, @tape, lane))
-    - @turns.sum(turns => turns.cells_to_go(lane))
 }
 
 // A stage ends when a period does, and when the next one's traffic first reaches a stop line.
@@ -111,20 +124,14 @@ fn Batch.stage_ends(self, road: Road) -> List<Size> {
   ends
 }
 
-simd fn Batch.run(edit self, road: Road, arrivals: [PerHour], end: Size) {
+simd fn Batch.run(edit self, road: Road, end: Size) {
   while @now < end {
     planned: Span = min(end - @now, @phase.longest_span)
     @begin_span(road, planned)
-    span = @run_span(arrivals, planned)
-    if span < planned {
-      for edit entrance in @entrances { entrance.cut_span(span) }
-    }
-
-    for i, edit link in @links {
-      @turns[i].end_span(link, edit @tape, span)
-      link.end_span(edit @tape, span, edit @groups)
-    }
-
+    span = @run_span(planned)
+    for edit entrance in @entrances { entrance.end_span(@rows, span, planned) }
+    for edit turns in @turns { turns.end_span(@rows, @history, edit @tape, span) }
+    for edit link in @links { link.end_span(edit @tape, span, edit @groups) }
     @departures.count(edit @tape, @exits, span)
     @phase.advance(span)
     @now += span
@@ -133,38 +140,65 @@ simd fn Batch.run(edit self, road: Road, arrivals: [PerHour], end: Size) {
 
 inline fn Batch.begin_span(edit self, road: Road, span: Span) {
   @busy_entrances.clear()
-  for i, edit entrance in @entrances {
-    entrance.begin_span(road, edit @tape, @phase, @now, span)
-    if not entrance.is_counted { @busy_entrances.push(i) }
+  for edit entrance in @entrances {
+    entrance.begin_span(road, edit @rows, edit @tape, @phase, @now, span)
+    if not entrance.is_counted { @busy_entrances.push(entrance.cells) }
   }
 
-  for edit link in @links { link.begin_span(@phase) }
+  @full_links.clear()
+  for i, link in @links {
+    if link.is_all_worked_on() { @full_links.push(i) }
+  }
+
+  for bay in @through_bays { bay.begin_span(edit @rows, @phase) }
   @busy_turns.clear()
-  for i, edit turns in @turns {
-    turns.begin_span(@phase, @now)
-    for side in 0..2 {
-      if not turns.is_counted(side) { @busy_turns.push((i, side)) }
-    }
+  for edit turns in @turns {
+    turns.begin_span(edit @rows, @history, @phase, @now, edit @busy_turns)
   }
 }
 
 // Returns how many seconds it ran. It stops early if a counted street is about to be held up.
-inline fn Batch.run_span(edit self, arrivals: [PerHour], span: Span) -> Span {
+inline fn Batch.run_span(edit self, span: Span) -> Span {
   for second in 0..span {
-    bit = bit_of(second)
-    for i in @busy_entrances { @entrances[i].advance(edit @tape, second, bit, arrivals) }
+    tick = Tick { second, bit: bit_of(second) }
+    for entrance in @busy_entrances { entrance.advance(edit @rows, edit @tape, tick) }
     for group in reverse @groups { group.hold_back(edit @tape, second) }
-    var has_room = true
-    for edit link in @links {
-      if not link.advance(edit @tape, second, bit, edit @groups) { has_room = false }
+    edit forked = @history.add_second()
+    for i, edit link in @links {
+      forked[i] = link.advance(edit @rows, edit @tape, tick)
+      if link.follow_queue(@tape, second, edit @groups) { @full_links.push(i) }
     }
 
-    for (i, side) in @busy_turns {
-      @turns[i].advance(side, edit @links[i], edit @tape, second, bit)
+    for turn in @busy_turns { turn.advance(forked, edit @rows, edit @tape, tick) }
+    var has_room = true
+    for i in @full_links {
+      if not @links[i].update_gate(edit @tape, second) { has_room = false }
     }
 
     if not has_room { return second + 1 }
   }
 
   span
+}
+
+// The delay depends on how far the traffic that's left has got, so this brings all the cells up to
+// date.
+fn Batch.stop_counting(edit self, road: Road) {
+  for edit entrance in @entrances {
+    if entrance.is_counted { entrance.stop_counting(road, edit @rows, @phase, @now) }
+  }
+
+  for edit turns in @turns { turns.stop_counting(edit @rows, @history, @phase, @now) }
+}
+
+// Traffic has spent one second moving for each cell that it has entered.
+fn Batch.seconds_moving(self, road: Road, lane: Size) -> Int {
+  var total = @entrances.sum(entrance => entrance.seconds_moving(road, @rows, lane))
+  for i, turns in @turns {
+    total += turns.total_forked(@history, lane) * road.ways[@ways[i]].length()
+    total -= turns.cells_to_go(@rows, lane) + @through_bays[i].cells_to_go(@rows, lane)
+    total += @links[i].seconds_moving(@tape, lane)
+  }
+
+  total
 }

@@ -12,11 +12,13 @@ import ./road { Shape, Way }
 import ./rows { Row, any_over, lower, minus, plus, room, room_within, same, zeros }
 import ./tape { Gate, Layout }
 
+// A bay's rows are in a list that the whole batch shares, so that each second reads it in order.
+// The first has its greens, the next is its part of the fork, and the rest are its own cells.
 pub type Bay {
-  pub readonly greens: Row,
   pub queue: Row,  // While it's counted, what has had time to cross the stop line but hasn't.
   light: Light,
-  cells: List<Row>,  // This turn's part of the fork, and then the bay's own cells.
+  pub readonly at: u32,
+  pub readonly length: u32,
   pub readonly gate: Gate,
   pub readonly shape: Shape,
   limits: Limits?,  // It's none if the bay can never be counted.
@@ -40,61 +42,90 @@ fn Limits.of(shape: Shape, length: Int, joining: Int) -> Limits? {
 }
 
 // No more than `most_forking` ever enters the approach's fork in a second.
-pub fn Bay.new(way: Way, turn: Turn, most_forking: Size, plans: [Plan], layout: Layout) -> Bay {
+pub fn Bay.new(
+  way: Way,
+  turn: Turn,
+  most_forking: Size,
+  plans: [Plan],
+  layout: Layout,
+  edit rows: List<Row>,
+) -> Bay {
   stretch = way.bays[Int(turn)].cells
+  at = u32(rows.size)
+  rows.grow_by(rows_in_bay(stretch.size()), zeros)
   Bay {
-    greens: zeros,
     queue: zeros,
     light: Light.of(plans, way, turn),
-    cells: List.filled(1 + stretch.size(), zeros),
+    at,
+    length: u32(stretch.size()),
     gate: layout.gate_after(way, turn),
     shape: stretch.shape,
     limits: Limits.of(stretch.shape, stretch.size(), way.split(most_forking)[Int(turn)]),
   }
 }
 
+pub inline fn rows_in_bay(length: Int) -> Int { length + 2 }
+
 // How many seconds it takes to get from the fork to the far side of the stop line.
-pub inline fn Bay.seconds_to_cross(self) -> Size { @cells.size }
+pub inline fn Bay.seconds_to_cross(self) -> Size { Int(@length) + 1 }
 
-pub inline fn Bay.begin_span(edit self, phase: Phase) { @greens = @light.greens(phase) }
+pub inline fn Bay.greens(self, rows: [Row]) -> Row { rows[@at] }
 
-// Moves the traffic on by a second, as more joins the fork. Returns what couldn't leave the fork.
-pub inline fn Bay.advance(
-  edit self,
-  edit tape: [Row],
-  second: Second,
-  bit: Row,
-  joining: Row,
-) -> Row {
-  allowed = if_green(lower(same(@shape.passes), tape[@gate.room()]), @greens, bit)
-  (stuck, leaving) = advance_cells(edit @cells, @shape, joining, allowed)
-  @gate.admit(edit tape, second, leaving)
-  stuck
+// Its part of the fork, and then its own cells.
+inline fn Bay.cells(self, rows: [Row]) -> [Row] {
+  rows[Int(@at) + 1..Int(@at) + rows_in_bay(@length)]
 }
 
-// Returns what couldn't leave the fork, and what crossed the stop line.
-inline fn advance_cells(edit cells: [Row], shape: Shape, joining: Row, allowed: Row) -> (Row, Row) {
-  // A loop is only unrolled if its length is known, so the usual lengths each get a copy.
-  match cells.size {
-    4 => advance_each(edit cells, 4, shape, joining, allowed)
-    5 => advance_each(edit cells, 5, shape, joining, allowed)
-    else => advance_each(edit cells, cells.size, shape, joining, allowed)
+pub inline fn Bay.begin_span(self, edit rows: [Row], phase: Phase) {
+  rows[@at] = @light.greens(phase)
+}
+
+// A loop is only unrolled if its length is known, so the usual lengths each get a copy of `run`.
+pub inline fn with_length(length: u32, run: fn(Size)) {
+  match length {
+    3 => run(3)
+    4 => run(4)
+    else => run(length)
   }
 }
 
-inline fn advance_each(
-  edit cells: [Row],
-  count: Size,
+// One second of a span, and the bit that stands for it in a row of greens.
+pub data Tick { second: Second, bit: Row }
+
+// Moves a bay's traffic on by a second, as more joins the fork. Returns what couldn't leave the
+// fork.
+pub inline fn advance_bay(
+  edit own: [Row],
   shape: Shape,
+  is_narrower: Bool,
+  joining: Row,
+  gate: Gate,
+  edit tape: [Row],
+  tick: Tick,
+) -> Row {
+  allowed = if_green(lower(same(shape.passes), tape[gate.room()]), own[0], tick.bit)
+  (stuck, leaving) = advance_cells(edit own[1..], shape, is_narrower, joining, allowed)
+  gate.admit(edit tape, tick.second, leaving)
+  stuck
+}
+
+// Returns what couldn't leave the fork, and what crossed the stop line. If the bay is as wide as
+// the trunk, its part of the fork is just one more cell of the stretch.
+inline fn advance_cells(
+  edit cells: [Row],
+  shape: Shape,
+  is_narrower: Bool,
   joining: Row,
   allowed: Row,
 ) -> (Row, Row) {
-  require count == cells.size, count >= 2
+  require cells.size >= 2
 
-  var here = cells[1], coming = lower(cells[0], room(shape, here))
+  var here = cells[1]
+  var coming =
+    lower(cells[0], if is_narrower { room(shape, here) } else { room_within(shape, here) })
   stuck = minus(cells[0], coming)
   cells[0] = plus(stuck, joining)
-  for i in 2..count {
+  for i in 2..cells.size {
     next = cells[i]
     going = lower(here, room_within(shape, next))
     cells[i - 1] = plus(minus(here, going), coming)
@@ -102,29 +133,30 @@ inline fn advance_each(
   }
 
   leaving = lower(here, allowed)
-  cells[count - 1] = plus(minus(here, leaving), coming)
+  cells[cells.size - 1] = plus(minus(here, leaving), coming)
   (stuck, leaving)
 }
 
 // How many more cells this lane's traffic has to enter before it reaches the stop line.
-pub fn Bay.cells_to_go(self, lane: Size) -> Int {
+pub fn Bay.cells_to_go(self, rows: [Row], lane: Size) -> Int {
   var total = 0
-  for i, row in @cells { total += Int(row[lane]) * (@cells.size - 1 - i) }
+  for i, row in @cells(rows) { total += Int(row[lane]) * (@length - i) }
   total
 }
 
 pub fn Bay.can_be_counted(self) -> Bool { @limits is not none }
 
 // Whether the cells are sure to take in all that comes in the next span, in every lane.
-pub inline fn Bay.cells_have_room(self) -> Bool {
+pub inline fn Bay.cells_have_room(self, rows: [Row]) -> Bool {
   limits = @limits else return false
-  if any_over(@cells[0], same(limits.joining)) { return false }
+  cells = @cells(rows)
+  if any_over(cells[0], same(limits.joining)) { return false }
   var held = zeros
-  for n in 1..@cells.size {
+  for n in 1..cells.size {
     // What's left of the limit is tested, since the sum might not fit in a u16.
     limit = u16(min(n * limits.each_cell, limits.contents))
-    if any_over(@cells[n], minus(same(limit), held)) { return false }
-    held = plus(held, @cells[n])
+    if any_over(cells[n], minus(same(limit), held)) { return false }
+    held = plus(held, cells[n])
   }
 
   true
@@ -138,8 +170,8 @@ pub inline fn Bay.queue_has_room(self) -> Bool {
 // In the next two functions, `joined(n)` is what joined the fork n seconds ago.
 
 // The cells must have had room for at least `seconds_to_cross`.
-pub inline fn Bay.start_counting(edit self, joined: fn(Size) -> Row) {
-  @queue = minus(contents(@cells), @driving_up(joined))
+pub inline fn Bay.start_counting(edit self, rows: [Row], joined: fn(Size) -> Row) {
+  @queue = minus(contents(@cells(rows)), @driving_up(joined))
 }
 
 // Brings the cells up to date, after the bay has been counted for this many seconds.
@@ -147,7 +179,8 @@ pub inline fn Bay.start_counting(edit self, joined: fn(Size) -> Row) {
 // Once a queue has cleared, it makes no difference what came before. So it's usually enough to run
 // the last cycle, from an empty bay. If that ends up with the right amount, the queue did clear.
 pub inline fn Bay.catch_up(
-  edit self,
+  self,
+  edit rows: [Row],
   phase: Phase,
   seconds_counted: Size,
   first_try: Size,
@@ -159,10 +192,10 @@ pub inline fn Bay.catch_up(
   var seconds = first_try
   loop {
     is_whole = seconds >= seconds_counted
-    var cells = if is_whole { copy @cells } else { List.filled(@cells.size, zeros) }
+    var cells = if is_whole { copy @cells(rows) } else { List.filled(@seconds_to_cross(), zeros) }
     @replay(edit cells, phase, min(seconds, seconds_counted), joined)
     if is_whole or contents(cells) == expected {
-      @cells = cells
+      rows[Int(@at) + 1..][..cells.size].copy_from(cells)
       return
     }
 
@@ -177,7 +210,10 @@ inline fn Bay.replay(self, edit cells: [Row], now: Phase, seconds: Size, joined:
     greens = @light.greens(phase)
     for second in 0..span {
       allowed = if_green(same(@shape.passes), greens, bit_of(second))
-      _ = advance_cells(edit cells, @shape, joined(ago - second), allowed)
+      joining = joined(ago - second)
+      with_length(@length, length => {
+        _ = advance_cells(edit cells[..=length], @shape, true, joining, allowed)
+      })
     }
 
     phase.advance(span)

@@ -26,8 +26,8 @@ fn by_lane(plans: [Plan], value: fn(Plan) -> Int) -> Row {
   row
 }
 
-pub fn Phase.start(plans: [Plan]) -> Phase {
-  var longest_cycle: Size = 0, longest_span: Span = max_span
+pub fn Phase.start(plans: [Plan], longest: Span) -> Phase {
+  var longest_cycle: Size = 0, longest_span: Span = longest
   for plan in plans {
     longest_cycle = max(longest_cycle, plan.cycle)
     longest_span = min(longest_span, plan.cycle)

@@ -9,7 +9,7 @@ test "a span's bits are the seconds in which the timing is green" (seed: u32) {
   way = Road.of(avenue).ways[rng.below(4)]
   turn = Turn.all[rng.below(3)]
   light = Light.of(plans, way, turn)
-  var phase = Phase.start(plans), now = 0
+  var phase = Phase.start(plans, max_span), now = 0
   while now < 700 {
     span = rng.between(1, phase.longest_span)
     greens = light.greens(phase)
@@ -23,6 +23,6 @@ test "a span's bits are the seconds in which the timing is green" (seed: u32) {
 
     phase.advance(span)
     now += span
-    expect phase.earlier(now) == Phase.start(plans)
+    expect phase.earlier(now) == Phase.start(plans, max_span)
   }
 }

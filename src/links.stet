@@ -3,8 +3,7 @@
 // Its trunk is on the tape, with the cell nearest the fork first. The rows stay where they are, and
 // the trunk slides along them by one row a second. So traffic that moves at full speed needs no
 // work, and only what's held back is moved, to the row behind. The trunk takes in its gate's rows
-// as it goes, and each row that it leaves behind keeps what entered the fork in that second. At the
-// end of a span, the trunk is copied back to where it started.
+// as it goes, and at the end of a span, it's copied back to where it started.
 //
 //     as a span starts   [ trunk  ][ gate           ]
 //     five seconds on    [   ][ trunk  ][ gate      ]
@@ -12,55 +11,49 @@
 // Nothing is held back behind a cell that has at most a second's full flow. So a trunk is only
 // worked on as far back as its longest queue in any lane, in groups of cells.
 import hint
-import ./bays { Bay }
-import ./compass { Turn }
-import ./lights { Phase, Second, Span, max_span }
-import ./plan { Plan }
-import ./road { Road, Shape, Share, Way }
+import hint
+import ./bays { Bay, Tick, advance_bay, rows_in_bay, with_length }
+import ./lights { Second, Span, max_span }
+import ./road { Shape, Way }
 import ./rows {
-  Row, WideRow, any_over, excess, higher, same, lower, minus, plus, room, room_within, share_of,
-  wide_plus, width, zeros,
+  Row, any_over, excess, fraction_of, higher, lower, minus, plus, room, room_within, same, scaled,
+  zeros,
 }
-import ./tape { Gate, Layout, group_size }
+import ./tape { Gate, group_size }
 
+// This is read in every second, so it's kept small.
 pub type Link {
-  fork: Row,  // The sum of its three parts.
-  through: Bay,
-  total_forked: WideRow,  // A day at the highest flow fits in a u32.
-  front: Size,
+  // Its row has the sum of the fork's three parts. The through bay's rows come next.
+  pub readonly fork: u32,
+  bay_length: u32,  // It's 0 if no traffic goes straight on.
+  front: u32,
   entry: Gate,
-  reach: Size,    // Where the last cell that's worked on starts a span. It may be in the gate.
-  watched: Size,  // Where a queue would show, after a span's first second, that it needs more.
-  way: Size,
+  exit: Gate,
+  reach: u32,    // Where the last cell that's worked on starts a span. It may be in the gate.
+  watched: u32,  // Where a queue would show, after a span's first second, that it needs more.
   shape: Shape,
-  left_share: Share,
-  right_share: Share,
+  left_fraction: u16,  // If either share is whole, nothing goes straight on, and these aren't used.
+  right_fraction: u16,
 }
 
-pub fn Link.new(
-  road: Road,
-  index: Size,
-  plans: [Plan],
-  layout: Layout,
-  edit groups: List<Group>,
-) -> Link {
-  way = road.ways[index]
-  entry = layout.entry(index)
+pub fn Link.new(way: Way, entry: Gate, fork: u32, through: Bay, edit groups: List<Group>) -> Link {
+  require through.at == fork + 1
+
+  front = u32(entry.at - way.trunk.size())
   var link = Link {
-    fork: zeros,
-    through: Bay.new(way, :through, way.trunk.shape.passes, plans, layout),
-    total_forked: [0; width],
-    front: entry.at - way.trunk.size(),
+    fork,
+    bay_length: if way.bays[1].is_used { through.length } else { 0 },
+    front,
     entry,
-    reach: entry.at - way.trunk.size(),
-    watched: 0,
-    way: index,
+    exit: through.gate,
+    reach: front,
+    watched: front,
     shape: way.trunk.shape,
-    left_share: way.left_share,
-    right_share: way.right_share,
+    left_fraction: fraction_of(way.left_share) else 0,
+    right_fraction: fraction_of(way.right_share) else 0,
   }
 
-  link.set_reach(link.front)
+  link.set_reach(front)
   while not link.shape.keeps_full_flow() and not link.is_all_worked_on() {
     link.extend(edit groups)
   }
@@ -68,10 +61,10 @@ pub fn Link.new(
   link
 }
 
-inline fn Link.is_all_worked_on(self) -> Bool { @reach + 1 >= @entry.at }
+pub inline fn Link.is_all_worked_on(self) -> Bool { @reach + 1 >= @entry.at }
 
 // If there's no more of the trunk, this watches a row of the gate, which never has a queue.
-inline fn Link.set_reach(edit self, reach: Size) {
+inline fn Link.set_reach(edit self, reach: u32) {
   @reach = reach
   @watched = if @is_all_worked_on() { @entry.at + 1 } else { reach + 1 }
 }
@@ -85,76 +78,82 @@ inline fn Link.extend(edit self, edit groups: List<Group>) {
 inline fn Link.retract(edit self, tape: [Row], edit groups: List<Group>) {
   if @reach == @front or not @shape.keeps_full_flow() { return }
   ahead = @reach - group_size
-  cells = tape[ahead..][..group_size + 1]
+  cells = tape[ahead..=@reach]
   var fullest = zeros
   for i in 0..=group_size { fullest = higher(fullest, cells[i]) }
   if any_over(fullest, same(@shape.passes)) { return }
-  _ = groups.remove(
-    groups.find_last_where(group => group.ahead == ahead) else panic("it was added")
-  )
+  at = groups.find_last_where(group => group.ahead == ahead) else panic("it was added")
+  _ = groups.remove(at)
   @set_reach(ahead)
 }
 
-pub inline fn Link.begin_span(edit self, phase: Phase) { @through.begin_span(phase) }
-
-// Moves traffic into the fork, and the through traffic on from there. This comes after all that
-// feeds this link, and before the next link along, which changes the room at its own gate.
-// Returns whether the gate has room for what the counted streets will send in the next second.
-pub inline fn Link.advance(
-  edit self,
-  edit tape: [Row],
-  second: Second,
-  bit: Row,
-  edit groups: List<Group>,
-) -> Bool {
-  edit front = tape[@front + second..][..2]
-  forking = lower(front[0], room(@shape, @fork))
+// Moves traffic into the fork, and the through traffic on from there. Returns what entered the
+// fork.
+pub inline fn Link.advance(self, edit rows: [Row], edit tape: [Row], tick: Tick) -> Row {
+  at = Int(@front) + tick.second
+  edit front = tape[at..at + 2]
+  forking = lower(front[0], room(@shape, rows[@fork]))
   front[1] = plus(front[1], minus(front[0], forking))
-  front[0] = forking
-  space = room(@shape, tape[@entry.slot(second)])
-  tape[@entry.room()] = space
+  with_length(@bay_length, length => {
+    edit own = rows[@fork..=Int(@fork) + rows_in_bay(length)]
+    if length == 0 {
+      own[0] = forking
+      return
+    }
 
-  not_left = minus(forking, share_of(forking, @left_share))
-  straight = minus(not_left, share_of(not_left, @right_share))
-  @fork = plus(forking, @through.advance(edit tape, second, bit, straight))
-  if any_over(tape[@watched + second], same(@shape.passes)) {
-    hint.cold_path()
-    @extend(edit groups)
-  }
+    not_left = minus(forking, scaled(forking, @left_fraction))
+    straight = minus(not_left, scaled(not_left, @right_fraction))
+    own[0] =
+      plus(forking, advance_bay(edit own[1..], @shape, false, straight, @exit, edit tape, tick))
+  })
 
-  not any_over(tape[@entry.slot(second) + 1], space)
+  forking
 }
 
-// What entered the fork in each second of the span so far.
-pub inline fn Link.forked(self, tape: [Row]) -> [Row] { tape[@front..][..max_span] }
+// Takes in another group if a queue has reached the last. Returns whether that completed the trunk.
+pub inline fn Link.follow_queue(
+  edit self,
+  tape: [Row],
+  second: Second,
+  edit groups: List<Group>,
+) -> Bool {
+  if not any_over(tape[Int(@watched) + second], same(@shape.passes)) { return false }
+  hint.cold_path()
+  @extend(edit groups)
+  @is_all_worked_on()
+}
 
-// The fork's room is shared with what's stuck in front of a turn's bay.
-pub inline fn Link.leave_in_fork(edit self, stuck: Row) { @fork = plus(@fork, stuck) }
+// Works out the gate's room for the next second, which only changes once the whole trunk is worked
+// on. Returns whether that's enough for what the counted streets will send.
+pub inline fn Link.update_gate(self, edit tape: [Row], second: Second) -> Bool {
+  edit gate = tape[@entry.at..=@entry.room()]
+  space = room(@shape, gate[second])
+  gate[gate.size - 1] = space
+  not any_over(gate[second + 1], space)
+}
 
 pub inline fn Link.end_span(edit self, edit tape: [Row], span: Span, edit groups: List<Group>) {
-  edit own = tape[@front..@entry.at + max_span]
-  var forked = @total_forked
-  for row in own[..span] { forked = wide_plus(forked, row) }
-  @total_forked = forked
-  for i in 0..own.size - max_span { own[i] = own[i + span] }
-  for i in own.size - max_span..own.size { own[i] = zeros }
+  edit trunk = tape[@front..Int(@entry.at) + span]
+  for i in span..trunk.size { trunk[i - span] = trunk[i] }
+  edit gate = tape[@entry.at..Int(@entry.at) + max_span]
+  for i in 0..max_span { gate[i] = zeros }
   @retract(tape, edit groups)
 }
 
-// Traffic has spent one second moving for each cell that it has entered. This counts all that has
-// turned as having reached the stop line.
-pub fn Link.seconds_moving(self, road: Road, tape: [Row], lane: Size) -> Int {
-  var total = Int(@total_forked[lane]) * road.ways[@way].length() - @through.cells_to_go(lane)
-  for at in @front..@entry.at { total += Int(tape[at][lane]) * (@entry.at - at) }
+// The seconds that the traffic which is still in the trunk has spent moving along it.
+pub fn Link.seconds_moving(self, tape: [Row], lane: Size) -> Int {
+  var total = 0
+  for at in Int(@front)..@entry.at { total += Int(tape[at][lane]) * (@entry.at - at) }
   total
 }
 
 // Some cells of a trunk, behind the one that starts a span at `ahead`.
-pub type Group { ahead: Size, shape: Shape }
+pub type Group { ahead: u32, shape: Shape }
 
 // Holds back what has no room in the next cell. This comes before anything changes the cell ahead.
 pub inline fn Group.hold_back(self, edit tape: [Row], second: Second) {
-  edit cells = tape[@ahead + second..][..group_size + 2]
+  at = Int(@ahead) + second
+  edit cells = tape[at..at + group_size + 2]
   var ahead = cells[0], held = zeros
   for i in 1..=group_size {
     here = cells[i]

@@ -56,11 +56,14 @@ pub inline fn wide_plus(total: WideRow, row: Row) -> WideRow {
 }
 
 // Multiplies by a fraction out of 65,536.
-inline fn scaled(row: Row, fraction: u16) -> Row {
+pub inline fn scaled(row: Row, fraction: u16) -> Row {
   var result = zeros
   for k in 0..width { result[k] = u16.wrap((u32(row[k]) * u32(fraction)) >> 16) }
   result
 }
+
+// Returns a Share as a fraction for `scaled`, or none if it's whole.
+pub fn fraction_of(share: Share) -> u16? { u16.of(2 * Int(share)) }
 
 // A Share has 15 bits, so the amount is doubled. It's at most one second's flow, so that fits.
 pub inline fn share_of(amount: Row, share: Share) -> Row { scaled(plus(amount, amount), share) }

@@ -11,18 +11,19 @@ import ./rows { Row, TotalRow, WideRow, plus, same, wide_plus, width, zeros }
 pub const group_size = 4
 const gate_rows = max_span + group_size
 
-pub data Gate { at: Size }
+pub data Gate { at: u32 }
 
-pub inline fn Gate.slot(self, second: Second) -> Int { @at + second }
+pub inline fn Gate.slot(self, second: Second) -> Int { Int(@at) + second }
 
-pub inline fn Gate.room(self) -> Int { @at + gate_rows }
+pub inline fn Gate.room(self) -> Int { Int(@at) + gate_rows }
 
 pub inline fn Gate.admit(self, edit tape: [Row], second: Second, amount: Row) {
-  tape[@slot(second)] = plus(tape[@slot(second)], amount)
+  edit rows = tape[@at..=@room()]
+  rows[second] = plus(rows[second], amount)
 }
 
 fn add_gate(edit tape: List<Row>, room: u16) -> Gate {
-  gate = Gate { at: tape.size }
+  gate = Gate { at: u32(tape.size) }
   tape.grow_by(gate_rows, zeros)
   tape.push(same(room))
   gate
@@ -87,7 +88,7 @@ pub inline fn Departures.count(edit self, edit tape: [Row], exits: [Gate], span:
       for k in 0..width { gone[k] = gone[k] +% amount[k] }
     }
 
-    tape[exit.at..exit.at + max_span].fill(zeros)
+    tape[exit.slot(0)..=exit.slot(max_span - 1)].fill(zeros)
     for k in 0..width { @amount[k] = @amount[k] +% Int(amount[k]) }
     for k in 0..width { @seconds_gone[k] = @seconds_gone[k] +% Int(gone[k]) }
   }

@@ -2,147 +2,232 @@
 //
 // These bays are seldom full, so each is counted whenever it can be, as bays.stet describes. Its
 // traffic leaves the avenue, so nothing waits for it, and it's counted after the span has been run.
-import ./bays { Bay, serve }
+import ./bays { Bay, Tick, advance_bay, rows_in_bay, serve, with_length }
 import ./compass { Turn }
-import ./lights { Phase, Second, Span, bit_of, max_span }
-import ./links { Link }
+import ./lights { Phase, Span, bit_of, max_span }
 import ./plan { Plan }
-import ./road { Share, Way }
-import ./rows { Row, any_over, lower, minus, plus, same, share_of, width, zeros }
-import ./tape { Layout }
+import ./road { Shape, Share, Way }
+import ./rows {
+  Row, WideRow, any_over, fraction_of, lower, minus, plus, same, scaled, share_of, wide_plus, width,
+  zeros,
+}
+import ./tape { Gate, Layout }
 
-// A queue that takes longer than this to clear is run in cells, to keep the history small.
+// A bay is run in cells if it takes longer than this to cross, or if its queue takes longer than
+// this to clear. That keeps the history small.
+const max_seconds_to_cross = 32
 const max_seconds_queued = 240
 
+// What entered each link's fork in each of the latest seconds. It's a ring, and starts with zeros.
+pub type History {
+  rows: List<Row>,  // By second, and then by link.
+  links: Size,
+  next: Size,
+  longest_queued: u16,
+}
+
+pub fn History.new(turns: [Turns], phase: Phase) -> History {
+  // A queue that clears in each cycle is never this old as a span begins.
+  longest_queued = min(phase.longest_cycle + max_span, max_seconds_queued)
+  seconds = longest_queued + max_span + (turns.map(each => each.lag).max() else 0)
+  History {
+    rows: List.filled(seconds * turns.size, zeros),
+    links: turns.size,
+    next: 0,
+    longest_queued: u16(longest_queued),
+  }
+}
+
+// Returns where the next second's rows go.
+pub inline fn History.add_second(edit self) -> edit [Row] {
+  at = @next
+  @next = if at + @links == @rows.size { 0 } else { at + @links }
+  @rows[at..at + @links]
+}
+
+inline fn History.position(self, link: Size, ago: Size) -> Size {
+  back = ago * @links
+  if back > @rows.size { panic("the history doesn't go back that far") }
+  link + if back <= @next { @next - back } else { @next + @rows.size - back }
+}
+
+// What's read in every second in which a turn's bay isn't counted.
+pub type TurnCells {
+  link: u32,
+  fork: u32,
+  at: u32,
+  length: u32,
+  gate: Gate,
+  shape: Shape,
+  taken_first: Share,  // A right turn's share is of what doesn't turn left.
+  share: Share,
+}
+
+inline fn TurnCells.part_of(self, forking: Row) -> Row {
+  share_of(minus(forking, share_of(forking, @taken_first)), @share)
+}
+
+inline fn TurnCells.joined(self, history: History, ago: Size) -> Row {
+  @part_of(history.rows[history.position(@link, ago)])
+}
+
+// This comes after the links have advanced. What's stuck in front of the bay takes up the fork's
+// room.
+pub inline fn TurnCells.advance(
+  self,
+  forked: [Row],
+  edit rows: [Row],
+  edit tape: [Row],
+  tick: Tick,
+) {
+  joining = @part_of(forked[@link])
+  with_length(@length, length => {
+    edit own = rows[@at..Int(@at) + rows_in_bay(length)]
+    stuck = advance_bay(edit own, @shape, true, joining, @gate, edit tape, tick)
+    rows[@fork] = plus(rows[@fork], stuck)
+  })
+}
+
 type TurnBay {
-  bay: Bay,
   // While it's counted, no more than this many seconds have passed since its cells were up to date
   // or its queue cleared.
   seconds_queued: Row,
-  taken_first: Share,  // A right turn's share is of what doesn't turn left.
-  share: Share,
-  is_counted: Bool,
+  bay: Bay,
+  cells: TurnCells,
   since: Size,  // When counting began. If it isn't counted, when it was last short of room.
+  fraction: u16,
+  can_be_counted: Bool,
+  is_counted: Bool,
 }
 
-fn TurnBay.new(way: Way, turn: Turn, plans: [Plan], layout: Layout) -> TurnBay {
-  bay = Bay.new(way, turn, way.trunk.shape.passes, plans, layout)
+fn TurnBay.new(way: Way, turn: Turn, link: u32, fork: u32, take bay: Bay) -> TurnBay {
   (taken_first, share) = if turn is :left {
     (u16(0), way.left_share)
   } else {
     (way.left_share, way.right_share)
   }
 
-  is_counted = bay.can_be_counted()
-  TurnBay { bay, seconds_queued: zeros, taken_first, share, is_counted, since: 0 }
-}
+  cells = TurnCells {
+    link,
+    fork,
+    at: bay.at,
+    length: bay.length,
+    gate: bay.gate,
+    shape: bay.shape,
+    taken_first,
+    share,
+  }
 
-inline fn part_of(forking: Row, taken_first: Share, share: Share) -> Row {
-  share_of(minus(forking, share_of(forking, taken_first)), share)
-}
-
-pub type Turns {
-  bays: [TurnBay; 2],  // Left, then right.
-  history: History,
-  longest_queued: u16,
-}
-
-// What entered the fork in each of the latest seconds. It's a ring, which starts full of zeros.
-type History { rows: List<Row>, next: Size }
-
-inline fn History.position(self, ago: Size) -> Size {
-  require 1 <= ago <= @rows.size
-
-  if ago <= @next { @next - ago } else { @next + @rows.size - ago }
-}
-
-inline fn History.after(self, position: Size) -> Size {
-  if position + 1 == @rows.size { 0 } else { position + 1 }
-}
-
-pub fn Turns.new(way: Way, plans: [Plan], phase: Phase, layout: Layout) -> Turns {
-  bays = [TurnBay.new(way, :left, plans, layout), TurnBay.new(way, :right, plans, layout)]
-
-  // A queue that clears in each cycle is never this old as a span begins.
-  longest_queued = min(phase.longest_cycle + max_span, max_seconds_queued)
-  seconds_kept = longest_queued + max_span + bays[0].bay.seconds_to_cross()
-  history = History { rows: List.filled(seconds_kept, zeros), next: 0 }
-  Turns { bays, history, longest_queued: u16(longest_queued) }
-}
-
-pub inline fn Turns.is_counted(self, side: Size) -> Bool { @bays[side].is_counted }
-
-// Decides which of the bays are counted in this span.
-pub inline fn Turns.begin_span(edit self, phase: Phase, now: Size) {
-  for side in 0..2 {
-    edit turn = @bays[side]
-    turn.bay.begin_span(phase)
-    if turn.is_counted {
-      if not turn.bay.queue_has_room() or any_over(turn.seconds_queued, same(@longest_queued)) {
-        turn.stop_counting(@history, phase, now)
-      }
-    } else if not turn.bay.cells_have_room() {
-      turn.since = now
-    } else if now - turn.since >= max_span + max(turn.bay.seconds_to_cross(), phase.longest_cycle) {
-      // Waiting for a whole cycle avoids changing back and forth in each one.
-      turn.start_counting(@history, now)
-    }
+  fraction = fraction_of(share)
+  can_be_counted =
+    bay.can_be_counted() and fraction is not none and bay.seconds_to_cross() <= max_seconds_to_cross
+  TurnBay {
+    seconds_queued: zeros,
+    bay,
+    cells,
+    since: 0,
+    fraction: fraction else 0,
+    can_be_counted,
+    is_counted: can_be_counted,
   }
 }
 
-simd fn TurnBay.start_counting(edit self, history: History, now: Size) {
-  (taken_first, share) = (@taken_first, @share)
-  @bay.start_counting(ago => part_of(history.rows[history.position(ago)], taken_first, share))
+simd fn TurnBay.start_counting(edit self, rows: [Row], history: History, now: Size) {
+  cells = @cells
+  @bay.start_counting(rows, ago => cells.joined(history, ago))
   (@is_counted, @since, @seconds_queued) = (true, now, zeros)
 }
 
-simd fn TurnBay.stop_counting(edit self, history: History, phase: Phase, now: Size) {
-  (taken_first, share) = (@taken_first, @share)
-  @bay.catch_up(phase, now - @since, history.rows.size, ago => {
-    part_of(history.rows[history.position(ago)], taken_first, share)
-  })
-
+simd fn TurnBay.stop_counting(
+  edit self,
+  edit rows: [Row],
+  history: History,
+  phase: Phase,
+  now: Size,
+) {
+  all_of_it = history.rows.size / history.links
+  @bay.catch_up(edit rows, phase, now - @since, all_of_it, ago => @cells.joined(history, ago))
   (@is_counted, @since) = (false, now)
 }
 
-pub fn Turns.stop_counting(edit self, phase: Phase, now: Size) {
-  for edit turn in @bays {
-    if turn.is_counted { turn.stop_counting(@history, phase, now) }
+pub type Turns {
+  // What entered the fork more than `lag` seconds ago. A day at the highest flow fits in a u32.
+  forked: WideRow,
+  bays: [TurnBay; 2],  // Left, then right.
+  link: Size,
+  lag: Size,  // How long a counted turn takes to cross its bay.
+}
+
+// `fork` is the row that has the sum of the link's fork.
+pub fn Turns.new(
+  way: Way,
+  link: u32,
+  fork: u32,
+  plans: [Plan],
+  layout: Layout,
+  edit rows: List<Row>,
+) -> Turns {
+  left = Bay.new(way, :left, way.trunk.shape.passes, plans, layout, edit rows)
+  right = Bay.new(way, :right, way.trunk.shape.passes, plans, layout, edit rows)
+  Turns {
+    forked: [0; width],
+    lag: min(left.seconds_to_cross(), max_seconds_to_cross),
+    bays: [TurnBay.new(way, :left, link, fork, left), TurnBay.new(way, :right, link, fork, right)],
+    link,
   }
 }
 
-// Runs a bay that isn't counted for one second. This comes after its link's `advance`.
-pub inline fn Turns.advance(
+// Decides which of the bays are counted in this span, and adds the others to `busy`.
+pub inline fn Turns.begin_span(
   edit self,
-  side: Size,
-  edit link: Link,
-  edit tape: [Row],
-  second: Second,
-  bit: Row,
+  edit rows: [Row],
+  history: History,
+  phase: Phase,
+  now: Size,
+  edit busy: List<TurnCells>,
 ) {
-  edit turn = @bays[side]
-  joining = part_of(link.forked(tape)[second], turn.taken_first, turn.share)
-  link.leave_in_fork(turn.bay.advance(edit tape, second, bit, joining))
+  for side in 0..2 {
+    edit turn = @bays[side]
+    turn.bay.begin_span(edit rows, phase)
+    if turn.is_counted {
+      if not turn.bay.queue_has_room()
+          or any_over(turn.seconds_queued, same(history.longest_queued)) {
+        turn.stop_counting(edit rows, history, phase, now)
+      }
+    } else if not turn.can_be_counted or not turn.bay.cells_have_room(rows) {
+      turn.since = now
+    } else if now - turn.since >= max_span + max(@lag, phase.longest_cycle) {
+      // Waiting for a whole cycle avoids changing back and forth in each one.
+      turn.start_counting(rows, history, now)
+    }
+
+    if not turn.is_counted and turn.cells.share > 0 { busy.push(turn.cells) }
+  }
 }
 
-// Runs the bays that are counted. This comes before the link's `end_span`.
-pub inline fn Turns.end_span(edit self, link: Link, edit tape: [Row], span: Span) {
-  var from = @history.position(@bays[0].bay.seconds_to_cross()), to = @history.next
+// Runs the bays that are counted.
+pub inline fn Turns.end_span(
+  edit self,
+  rows: [Row],
+  history: History,
+  edit tape: [Row],
+  span: Span,
+) {
   var queues = [@bays[0].bay.queue, @bays[1].bay.queue], shortest = [same(1), same(1)]
-  var bit = bit_of(0)
+  var from = history.position(@link, @lag + span), forked = zeros, bit = bit_of(0)
 
   // The light of a bay that isn't counted is taken to be red. Its queue may wrap, and is unused.
   greens = [
-    if @bays[0].is_counted { @bays[0].bay.greens } else { zeros },
-    if @bays[1].is_counted { @bays[1].bay.greens } else { zeros },
+    if @bays[0].is_counted { @bays[0].bay.greens(rows) } else { zeros },
+    if @bays[1].is_counted { @bays[1].bay.greens(rows) } else { zeros },
   ]
-  (left_share, right_share) = (@bays[0].share, @bays[1].share)
+  (left_fraction, right_fraction) = (@bays[0].fraction, @bays[1].fraction)
   (passes, exit) = (same(@bays[0].bay.shape.passes), @bays[0].bay.gate)
   for second in 0..span {
-    forking = @history.rows[from]
-    @history.rows[to] = link.forked(tape)[second]
-    left = share_of(forking, left_share)
-    reaching = [left, share_of(minus(forking, left), right_share)]
+    forking = history.rows[from]
+    forked = plus(forked, forking)
+    left = scaled(forking, left_fraction)
+    reaching = [left, scaled(minus(forking, left), right_fraction)]
     var leaving = zeros
     for side in 0..2 {
       leaving = plus(leaving, serve(edit queues[side], reaching[side], passes, greens[side], bit))
@@ -150,10 +235,12 @@ pub inline fn Turns.end_span(edit self, link: Link, edit tape: [Row], span: Span
     }
 
     exit.admit(edit tape, second, leaving)
-    (from, to, bit) = (@history.after(from), @history.after(to), plus(bit, bit))
+    bit = plus(bit, bit)
+    from += history.links
+    if from >= history.rows.size { from = @link }
   }
 
-  @history.next = to
+  @forked = wide_plus(@forked, forked)
   for side in 0..2 {
     edit turn = @bays[side]
     if not turn.is_counted { continue }
@@ -165,4 +252,18 @@ pub inline fn Turns.end_span(edit self, link: Link, edit tape: [Row], span: Span
   }
 }
 
-pub fn Turns.cells_to_go(self, lane: Size) -> Int { @bays.sum(turn => turn.bay.cells_to_go(lane)) }
+pub fn Turns.stop_counting(edit self, edit rows: [Row], history: History, phase: Phase, now: Size) {
+  for edit turn in @bays {
+    if turn.is_counted { turn.stop_counting(edit rows, history, phase, now) }
+  }
+}
+
+pub fn Turns.total_forked(self, history: History, lane: Size) -> Int {
+  var total = Int(@forked[lane])
+  for ago in 1..=@lag { total += history.rows[history.position(@link, ago)][lane] }
+  total
+}
+
+pub fn Turns.cells_to_go(self, rows: [Row], lane: Size) -> Int {
+  @bays.sum(turn => turn.bay.cells_to_go(rows, lane))
+}
