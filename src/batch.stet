@@ -164,8 +164,8 @@ inline fn Batch.run_span(edit self, span: Span) -> Span {
     for entrance in @busy_entrances { entrance.advance(edit @rows, edit @tape, tick) }
     for group in reverse @groups { group.hold_back(edit @tape, second) }
     edit forked = @history.add_second()
+    for i, link in @links { forked[i] = link.advance(edit @rows, edit @tape, tick) }
     for i, edit link in @links {
-      forked[i] = link.advance(edit @rows, edit @tape, tick)
       if link.follow_queue(@tape, second, edit @groups) { @full_links.push(i) }
     }
 

@@ -20,11 +20,7 @@ pub type Phase {
 }
 
 // Any lanes that are left over repeat the last plan.
-fn by_lane(plans: [Plan], value: fn(Plan) -> Int) -> Row {
-  var row = zeros
-  for lane in 0..width { row[lane] = u16(value(plans[min(lane, plans.size - 1)])) }
-  row
-}
+fn plan_in(plans: [Plan], lane: Size) -> read Plan { plans[min(lane, plans.size - 1)] }
 
 pub fn Phase.start(plans: [Plan], longest: Span) -> Phase {
   var longest_cycle: Size = 0, longest_span: Span = longest
@@ -33,7 +29,9 @@ pub fn Phase.start(plans: [Plan], longest: Span) -> Phase {
     longest_span = min(longest_span, plan.cycle)
   }
 
-  Phase { cycle: by_lane(plans, plan => plan.cycle), now: zeros, longest_cycle, longest_span }
+  var cycle = zeros
+  for lane in 0..width { cycle[lane] = u16(plan_in(plans, lane).cycle) }
+  Phase { cycle, now: zeros, longest_cycle, longest_span }
 }
 
 pub fn Phase.earlier(self, seconds: Size) -> Phase {
@@ -52,10 +50,13 @@ pub type Light { start: Row, seconds: Row }
 
 pub fn Light.of(plans: [Plan], way: Way, turn: Turn) -> Light {
   signal: Signal = :vehicles(way.heading, turn)
-  Light {
-    start: by_lane(plans, plan => plan.timings[way.intersection].green(signal).start),
-    seconds: by_lane(plans, plan => plan.timings[way.intersection].green(signal).seconds),
+  var light = Light { start: zeros, seconds: zeros }
+  for lane in 0..width {
+    green = plan_in(plans, lane).timings[way.intersection].green(signal)
+    (light.start[lane], light.seconds[lane]) = (u16(green.start), u16(green.seconds))
   }
+
+  light
 }
 
 // Returns a bit for each second of the span that starts now, which is set if the light is green.

@@ -94,6 +94,8 @@ pub inline fn Link.advance(self, edit rows: [Row], edit tape: [Row], tick: Tick)
   edit front = tape[at..at + 2]
   forking = lower(front[0], room(@shape, rows[@fork]))
   front[1] = plus(front[1], minus(front[0], forking))
+  not_left = minus(forking, scaled(forking, @left_fraction))
+  straight = minus(not_left, scaled(not_left, @right_fraction))
   with_length(@bay_length, length => {
     edit own = rows[@fork..=Int(@fork) + rows_in_bay(length)]
     if length == 0 {
@@ -101,8 +103,6 @@ pub inline fn Link.advance(self, edit rows: [Row], edit tape: [Row], tick: Tick)
       return
     }
 
-    not_left = minus(forking, scaled(forking, @left_fraction))
-    straight = minus(not_left, scaled(not_left, @right_fraction))
     own[0] =
       plus(forking, advance_bay(edit own[1..], @shape, false, straight, @exit, edit tape, tick))
   })
@@ -158,7 +158,8 @@ pub inline fn Group.hold_back(self, edit tape: [Row], second: Second) {
   for i in 1..=group_size {
     here = cells[i]
     staying = excess(here, room_within(@shape, ahead))
-    cells[i] = plus(minus(here, staying), held)
+    going = minus(here, staying)
+    cells[i] = if i == 1 { going } else { plus(going, held) }
     (ahead, held) = (here, staying)
   }
 

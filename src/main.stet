@@ -71,14 +71,14 @@ fn retime(avenue: Avenue, road: Road, options: Options) -> Text {
   }
 
   // The lanes only give a total, so the details come from running the winner again by itself.
-  best = search.best()
+  (plan, delay) = (search.best_plan(), search.best().delay)
   var survey = Survey.new(road)
-  outcome = traffic.run(road, best.plan, (second, now) => survey.record(road, second, now))
-  if outcome.delay() != best.delay { panic("the SIMD lanes and the plain run disagree") }
+  outcome = traffic.run(road, plan, (second, now) => survey.record(road, second, now))
+  if outcome.delay() != delay { panic("the SIMD lanes and the plain run disagree") }
 
   sections = [
     report.summary(road, outcome, effort.rounds * effort.plans_per_round, first_delay),
-    report.timings(avenue, best.plan),
+    report.timings(avenue, plan),
     report.delays(avenue, road, outcome, survey),
     survey.chart(avenue, road),
   ]

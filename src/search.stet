@@ -1,12 +1,13 @@
 // Improves plans in rounds. Each round varies and mixes the best plans so far, runs them all, and
 // keeps the best of the old and the new.
+import parallel
 import random
 import ./avenue { Avenue }
 import ./compass { Heading, Signal }
 import ./guess { Wave }
-import ./plan { Plan }
+import ./plan { PackedPlan, Plan }
 import ./road { Road, rounded_ratio }
-import ./timing { Choice, Cycle, Needs }
+import ./timing { Choice, Cycle }
 import ./trials { Trials }
 
 const max_survivors = 48
@@ -19,12 +20,27 @@ pub type Count = Int where 1 <= it <= 1_000_000
 
 pub data Effort { rounds: Count, plans_per_round: Count, seed: Int }
 
-pub data Scored { plan: Plan, delay: Int }
+pub data Scored {
+  plan: PackedPlan,
+  delay: Int,
+  wave_gaps: List<i16>,  // For each block and direction, so that plans are quick to compare.
+}
+
+fn Scored.of(plan: Plan, delay: Int) -> Scored {
+  var wave_gaps = List<i16>()
+  wave_gaps.reserve(2 * plan.timings.size)
+  for i in 1..plan.timings.size {
+    for heading in [Heading.eastbound, :westbound] {
+      wave_gaps.push(i16(wave_gap(plan, i, heading)))
+    }
+  }
+
+  Scored { plan: plan.pack(), delay, wave_gaps }
+}
 
 pub type Search {
   effort: Effort,
   trials: Trials,
-  needs: List<Needs>,
   shortest_cycle: Cycle,
   longest_cycle: Cycle,
   rng: random.Rng,
@@ -37,7 +53,6 @@ pub fn Search.start(avenue: Avenue, road: Road, effort: Effort) -> Search {
   var search = Search {
     effort,
     trials: Trials.new(avenue, road),
-    needs: avenue.all_needs(),
     shortest_cycle: avenue.shortest_cycle(),
     longest_cycle: avenue.settings.longest_cycle,
     rng: random.new(effort.seed),
@@ -48,7 +63,7 @@ pub fn Search.start(avenue: Avenue, road: Road, effort: Effort) -> Search {
   cycle_count = search.longest_cycle - search.shortest_cycle + 1
   plans = List.filled_by(effort.plans_per_round, i => {
     cycle = search.shortest_cycle + i * cycle_count / effort.plans_per_round
-    guess.first_guess(avenue, road, search.trials.loads, cycle, Wave.all[i % Wave.all.size])
+    guess.first_guess(avenue, road, search.trials.loads, cycle, Wave.all[i % Wave.all.size]).pack()
   })
 
   search.compete(plans)
@@ -56,6 +71,8 @@ pub fn Search.start(avenue: Avenue, road: Road, effort: Effort) -> Search {
 }
 
 pub fn Search.best(self) -> read Scored { @survivors[0] }
+
+pub fn Search.best_plan(self) -> Plan { @best().plan.unpack(@trials.needs) }
 
 pub fn Search.is_done(self) -> Bool { @rounds_done >= @effort.rounds }
 
@@ -65,15 +82,20 @@ pub fn Search.improve(edit self) {
   // Another round never makes the best plan worse.
   claim @best().delay <= (old self).best().delay
 
-  var plans = List<Plan>()
-  for _ in 0..@effort.plans_per_round { plans.push(@new_plan()) }
-  @compete(plans)
+  // A plan that's already in the field would be passed over, so it isn't run again.
+  var field = Set.of(@survivors.map(scored => scored.plan))
+  known = field.size
+  for _ in 0..@effort.plans_per_round { field.add(@new_plan().pack()) }
+  plans = field.keys()
+  @compete(plans[known..])
 }
 
-fn Search.compete(edit self, take plans: List<Plan>) {
+fn Search.compete(edit self, plans: [PackedPlan]) {
   delays = @trials.delays(plans)
+  newcomers =
+    parallel.filled_by(plans.size, i => Scored.of(plans[i].unpack(@trials.needs), delays[i]))
   var field = replace(edit @survivors, [])
-  for i, plan in take plans { field.push(Scored { plan, delay: delays[i] }) }
+  for scored in take newcomers { field.push(scored) }
   @survivors = select(field, @spacing())
   @rounds_done += 1
 }
@@ -81,7 +103,7 @@ fn Search.compete(edit self, take plans: List<Plan>) {
 // It shrinks to nothing after three quarters of the rounds, so that the rest can polish the winner.
 fn Search.spacing(self) -> Int {
   quarters_left = max(3 * @effort.rounds - 4 * @rounds_done, 0)
-  first_spacing * @needs.size * quarters_left / (3 * @effort.rounds)
+  first_spacing * @trials.needs.size * quarters_left / (3 * @effort.rounds)
 }
 
 // Keeps the best plans, passing over any that's too much like a better one.
@@ -101,16 +123,17 @@ fn select(take field: List<Scored>, spacing: Int) -> List<Scored> {
 
 // The same delay nearly always means the same plan, or one that differs in nothing that matters.
 fn is_distinct(a: Scored, b: Scored, spacing: Int) -> Bool {
-  a.delay != b.delay and distance(a.plan, b.plan) >= spacing
+  a.delay != b.delay and distance(a, b) >= spacing
 }
 
 // How far apart two plans' cycles and green waves are, in seconds.
-fn distance(a: Plan, b: Plan) -> Int {
-  var total = (a.cycle - b.cycle).abs() * a.timings.size / 2
-  for i in 1..a.timings.size {
-    for heading in [Heading.eastbound, :westbound] {
-      total += shorter_way(wave_gap(a, i, heading) - wave_gap(b, i, heading), a.cycle).abs()
-    }
+fn distance(a: Scored, b: Scored) -> Int {
+  cycle = a.plan.cycle
+  var total = (cycle - b.plan.cycle).abs() * a.plan.choices.size / 2
+  for i, gap in a.wave_gaps {
+    var apart = (Int(gap) - b.wave_gaps[i]).abs()
+    if apart > cycle { apart %= cycle }
+    total += min(apart, cycle - apart)
   }
 
   total
@@ -146,7 +169,7 @@ fn Search.new_plan(edit self) -> Plan {
     for _ in 0..=@rng.below(3) { vary(edit wishes, cycle, edit @rng) }
   }
 
-  Plan.nearest(@needs, cycle, wishes)
+  Plan.nearest(@trials.needs, cycle, wishes)
 }
 
 // The better a plan is, the likelier it is to be picked.
@@ -155,10 +178,14 @@ fn Search.pick_parent(edit self) -> Size { @rng.below(1 + @rng.below(@survivors.
 // Fits a plan's choices to another cycle length. The greens keep their proportions, but the gap
 // from one offset to the next stays as it was, since vehicles still take as long to drive the
 // block.
-fn rescaled(plan: Plan, cycle: Cycle) -> List<Choice> {
-  var wishes = plan.timings.map(timing => timing.choice)
+fn rescaled(plan: PackedPlan, cycle: Cycle) -> List<Choice> {
+  var wishes = plan.wishes()
+  if cycle == plan.cycle { return wishes }
+
+  var previous = wishes[0].offset
   for i in 1..wishes.size {
-    gap = plan.timings[i].choice.offset - plan.timings[i - 1].choice.offset
+    gap = wishes[i].offset - previous
+    previous = wishes[i].offset
     wishes[i].offset = wishes[i - 1].offset + shorter_way(gap, plan.cycle)
   }
 
