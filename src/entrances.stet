@@ -218,15 +218,14 @@ pub simd fn Entrance.stop_counting(
   phase: Phase,
   now: Size,
 ) {
+  // Looking up the arrivals takes longer than running the cells, and they seldom change.
+  steady_for = road.start() + now - 1 - road.period_at(max(now - 2, 0)).start
   for turn, bay in @bays {
+    latest = joining(road, @way, turn, now - 1)
     first_try = phase.longest_cycle + bay.seconds_to_cross()
-    bay.catch_up(
-      edit rows,
-      phase,
-      now - @since,
-      first_try,
-      ago => joining(road, @way, turn, now - ago),
-    )
+    bay.catch_up(edit rows, phase, now - @since, first_try, ago => {
+      if ago <= steady_for { latest } else { joining(road, @way, turn, now - ago) }
+    })
   }
 
   rows[@row(trunk_row)] = same(u16(road.arrivals_at(@way, now - 1)))
