@@ -3,13 +3,12 @@
 // It makes the same moves as traffic.stet. But adding up what stood still in each cell would double
 // the work, so the delay is worked out as the time that all the traffic spent here, less the
 // seconds in which it moved. That only needs a count at each fork and at the exits.
-import ./bays { Bay, Tick }
+import ./bays { Bay, Tick, rows_in_bay }
 import ./entrances { Entrance, EntranceCells }
-import ./lights { Phase, Span, bit_of, max_span }
+import ./lights { Phase, Schedule, Span, bit_of, max_span }
 import ./links { Group, Link }
-import ./plan { Plan }
 import ./road { Road, way_index }
-import ./rows { Row, width, zeros }
+import ./rows { Row, zeros }
 import ./tape { Departures, Gate }
 import ./turns { History, TurnCells, Turns }
 
@@ -36,8 +35,8 @@ type Batch {
   busy_turns: List<TurnCells>,
 }
 
-pub fn delays(road: Road, plans: [Plan]) -> List<Int> {
-  var batch = Batch.new(road, plans)
+pub fn delays(road: Road, schedule: Schedule) -> List<Int> {
+  var batch = Batch.new(road, schedule)
   for end in batch.stage_ends(road) {
     for edit entrance in batch.entrances { entrance.note_arrivals(road, batch.now) }
     batch.run(road, end)
@@ -52,42 +51,46 @@ pub fn delays(road: Road, plans: [Plan]) -> List<Int> {
     arrived += each_second * seconds
   }
 
-  List.filled_by(plans.size, lane => {
+  List.filled_by(schedule.lanes, lane => {
     seconds_since_arrival - batch.departures.seconds_gone[lane] - batch.seconds_moving(road, lane)
   })
 }
 
-fn Batch.new(road: Road, plans: [Plan]) -> Batch {
-  require 1 <= plans.size <= width
-
+fn Batch.new(road: Road, schedule: Schedule) -> Batch {
   (layout, tape_rows) = tape.lay_out(road)
   var rows = List<Row>(), entrances = List<Entrance>(), ways = List<Size>()
+
+  // A list that grew would leave its smaller copies behind, in the heap of every core.
+  rows.reserve(road.ways.sum(way => 3 + 3 * rows_in_bay(way.bays[0].cells.size())))
+  entrances.reserve(road.ways.count(way => way.is_entrance))
   for i, way in road.ways {
     if not way.is_entrance {
       ways.push(i)
     } else if way.has_traffic() {
-      entrances.push(Entrance.new(road, i, plans, layout, edit rows))
+      entrances.push(Entrance.new(road, i, schedule, layout, edit rows))
     }
   }
 
   var links = List<Link>(), through_bays = List<Bay>(), groups = List<Group>()
+  through_bays.reserve(ways.size)
   for i in ways {
     way = road.ways[i]
     fork = u32(rows.size)
     rows.push(zeros)
-    through = Bay.new(way, :through, way.trunk.shape.passes, plans, layout, edit rows)
+    through = Bay.new(way, :through, way.trunk.shape.passes, schedule, layout, edit rows)
     links.push(Link.new(way, layout.entry(i), fork, through, edit groups))
     through_bays.push(through)
   }
 
   var turns = List<Turns>()
+  turns.reserve(ways.size)
   for link, i in ways {
-    turns.push(Turns.new(road.ways[i], u32(link), links[link].fork, plans, layout, edit rows))
+    turns.push(Turns.new(road.ways[i], u32(link), links[link].fork, schedule, layout, edit rows))
   }
 
   // A span's full flow has to fit in a u16.
   most_passing = road.ways.map(way => way.trunk.shape.passes).max() else panic("there are ways")
-  phase = Phase.start(plans, min(u16.max_value() / most_passing, max_span))
+  phase = Phase.start(schedule, min(u16.max_value() / most_passing, max_span))
   Batch {
     departures: Departures.new(),
     phase,

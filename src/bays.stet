@@ -6,8 +6,7 @@
 // room is only *counted*: its queue is one row, and its cells are left as they were. They catch up
 // before the bay could turn anything away.
 import ./compass { Turn }
-import ./lights { Light, Phase, Second, Span, bit_of, if_green, max_span }
-import ./plan { Plan }
+import ./lights { Light, Phase, Schedule, Second, Span, bit_of, if_green, max_span }
 import ./road { Shape, Way }
 import ./rows { Row, any_over, lower, minus, plus, room, room_within, same, zeros }
 import ./tape { Gate, Layout }
@@ -46,7 +45,7 @@ pub fn Bay.new(
   way: Way,
   turn: Turn,
   most_forking: Size,
-  plans: [Plan],
+  schedule: Schedule,
   layout: Layout,
   edit rows: List<Row>,
 ) -> Bay {
@@ -55,7 +54,7 @@ pub fn Bay.new(
   rows.grow_by(rows_in_bay(stretch.size()), zeros)
   Bay {
     queue: zeros,
-    light: Light.of(plans, way, turn),
+    light: schedule.light(way, turn),
     at,
     length: u32(stretch.size()),
     gate: layout.gate_after(way, turn),

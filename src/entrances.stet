@@ -5,8 +5,7 @@
 import arrays
 import ./bays { Bay, Tick, advance_bay, rows_in_bay, serve, with_length }
 import ./compass { Turn }
-import ./lights { Phase, Second, Span, bit_of, if_green, max_span }
-import ./plan { Plan }
+import ./lights { Phase, Schedule, Second, Span, bit_of, if_green, max_span }
 import ./road { Road, Shape, Share }
 import ./rows {
   Row, WideRow, any_over, lower, minus, plus, room, same, share_of, wide_plus, width, zeros,
@@ -49,7 +48,7 @@ pub type EntranceCells {
 pub fn Entrance.new(
   road: Road,
   index: Size,
-  plans: [Plan],
+  schedule: Schedule,
   layout: Layout,
   edit rows: List<Row>,
 ) -> Entrance {
@@ -57,9 +56,9 @@ pub fn Entrance.new(
   most_arriving = road.periods.map(period => period.arrivals[index]).max() else 0
   at = u32(rows.size)
   rows.grow_by(first_bay_row, zeros)
-  left = Bay.new(way, :left, most_arriving, plans, layout, edit rows)
-  through = Bay.new(way, :through, most_arriving, plans, layout, edit rows)
-  right = Bay.new(way, :right, most_arriving, plans, layout, edit rows)
+  left = Bay.new(way, :left, most_arriving, schedule, layout, edit rows)
+  through = Bay.new(way, :through, most_arriving, schedule, layout, edit rows)
+  right = Bay.new(way, :right, most_arriving, schedule, layout, edit rows)
   bays = [left, through, right]
 
   // A trunk's last group overhangs its gate, and mustn't see a queue in what's yet to enter.

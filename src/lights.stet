@@ -1,7 +1,7 @@
 // The lights of 32 plans. They're worked out for a span of seconds at a time, as a bit for each.
-import ./compass { Signal, Turn }
+import ./compass { Turn }
 import ./plan { Plan }
-import ./road { Way }
+import ./road { Road, Way, way_index }
 import ./rows { Row, excess, lower, minus, plus, same, width, zeros }
 
 pub const max_span = 16
@@ -19,19 +19,45 @@ pub type Phase {
   pub readonly longest_span: Span,
 }
 
-// Any lanes that are left over repeat the last plan.
-fn plan_in(plans: [Plan], lane: Size) -> read Plan { plans[min(lane, plans.size - 1)] }
+// The cycles and greens of up to 32 plans.
+pub type Schedule { pub readonly lanes: Size, cycle: Row, lights: List<[Light; 3]> }
 
-pub fn Phase.start(plans: [Plan], longest: Span) -> Phase {
-  var longest_cycle: Size = 0, longest_span: Span = longest
-  for plan in plans {
-    longest_cycle = max(longest_cycle, plan.cycle)
-    longest_span = min(longest_span, plan.cycle)
+// Any lanes that are left over repeat the last plan, so that they add no queues.
+pub fn Schedule.of(road: Road, lanes: Size, plan_in: fn(Size) -> Plan) -> Schedule {
+  require 1 <= lanes <= width
+
+  red = Light { start: zeros, seconds: zeros }
+  var cycle = zeros, lights = List.filled(road.ways.size, [red; 3])
+  for lane in 0..lanes {
+    plan = plan_in(lane)
+    end = if lane == lanes - 1 { width } else { lane + 1 }
+    cycle[lane..end].fill(u16(plan.cycle))
+    for i, way in road.ways {
+      for turn in Turn.all {
+        green = plan.timings[way.intersection].green(:vehicles(way.heading, turn))
+        edit light = lights[i][Int(turn)]
+        for k in lane..end {
+          (light.start[k], light.seconds[k]) = (u16(green.start), u16(green.seconds))
+        }
+      }
+    }
   }
 
-  var cycle = zeros
-  for lane in 0..width { cycle[lane] = u16(plan_in(plans, lane).cycle) }
-  Phase { cycle, now: zeros, longest_cycle, longest_span }
+  Schedule { lanes, cycle, lights }
+}
+
+pub fn Schedule.light(self, way: Way, turn: Turn) -> Light {
+  @lights[way_index(way.intersection, way.heading)][Int(turn)]
+}
+
+pub fn Phase.start(schedule: Schedule, longest: Span) -> Phase {
+  var longest_cycle: Size = 0, longest_span: Span = longest
+  for cycle in schedule.cycle {
+    longest_cycle = max(longest_cycle, cycle)
+    longest_span = min(longest_span, cycle)
+  }
+
+  Phase { cycle: schedule.cycle, now: zeros, longest_cycle, longest_span }
 }
 
 pub fn Phase.earlier(self, seconds: Size) -> Phase {
@@ -47,17 +73,6 @@ pub inline fn Phase.advance(edit self, span: Span) {
 }
 
 pub type Light { start: Row, seconds: Row }
-
-pub fn Light.of(plans: [Plan], way: Way, turn: Turn) -> Light {
-  signal: Signal = :vehicles(way.heading, turn)
-  var light = Light { start: zeros, seconds: zeros }
-  for lane in 0..width {
-    green = plan_in(plans, lane).timings[way.intersection].green(signal)
-    (light.start[lane], light.seconds[lane]) = (u16(green.start), u16(green.seconds))
-  }
-
-  light
-}
 
 // Returns a bit for each second of the span that starts now, which is set if the light is green.
 pub inline fn Light.greens(self, phase: Phase) -> Row {

@@ -1,15 +1,16 @@
 import random
-import ./road { Road }
 import ./samples
 
 test "a span's bits are the seconds in which the timing is green" (seed: u32) {
   var rng = random.new(seed)
   avenue = samples.random_avenue(edit rng)
   plans = List.filled_by(3, _ => samples.random_plan(edit rng, avenue))
-  way = Road.of(avenue).ways[rng.below(4)]
+  road = Road.of(avenue)
+  schedule = Schedule.of(road, plans.size, lane => plans[lane])
+  way = road.ways[rng.below(4)]
   turn = Turn.all[rng.below(3)]
-  light = Light.of(plans, way, turn)
-  var phase = Phase.start(plans, max_span), now = 0
+  light = schedule.light(way, turn)
+  var phase = Phase.start(schedule, max_span), now = 0
   while now < 700 {
     span = rng.between(1, phase.longest_span)
     greens = light.greens(phase)
@@ -23,6 +24,6 @@ test "a span's bits are the seconds in which the timing is green" (seed: u32) {
 
     phase.advance(span)
     now += span
-    expect phase.earlier(now) == Phase.start(plans, max_span)
+    expect phase.earlier(now) == Phase.start(schedule, max_span)
   }
 }

@@ -12,6 +12,7 @@ pub fn Plan.nearest(needs: [Needs], cycle: Cycle, wishes: [Choice]) -> Plan {
   claim every i in 0..needs.size { result.timings[i].needs == needs[i] }
 
   var timings = List<Timing>()
+  timings.reserve(wishes.size)
   for i, wish in wishes { timings.push(Timing.nearest(needs[i], cycle, wish)) }
   Plan { cycle, timings }
 }

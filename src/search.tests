@@ -1,4 +1,3 @@
-import ./batch
 import ./samples
 import ./traffic
 
@@ -15,7 +14,7 @@ test "the search gives the only traffic all the green that it can, and a green w
   search = finished(avenue, Effort { rounds: 12, plans_per_round: 32, seed: 1 })
   road = Road.of(avenue)
   by_hand = samples.simple_plan(avenue, 40, [(0, 26), (10, 26)])
-  expect search.best().delay <= batch.delays(road, [by_hand])[0]
+  expect search.best().delay <= traffic.run(road, by_hand, (_, _) => {}).delay()
   expect search.best_plan().timings[0].choice.avenue_half == 26
   expect wave_gap(search.best_plan(), 1, :eastbound) == 10
 }

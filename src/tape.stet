@@ -47,6 +47,9 @@ pub fn lay_out(road: Road) -> (Layout, List<Row>) {
 
   intersections_per_exit = u16.max_value() / most_leaving
   var tape = List<Row>(), exits = List<Gate>(), entries = List<Gate?>()
+  gates = road.ways.count(way => not way.is_entrance)
+    + (road.ways.size / 4).ceil_div(intersections_per_exit)
+  tape.reserve(gates * (gate_rows + 1) + road.ways.sum(way => way.trunk.size()))
   for way in road.ways {
     if way.intersection / intersections_per_exit == exits.size {
       exits.push(add_gate(edit tape, u16.max_value()))

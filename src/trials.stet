@@ -3,6 +3,7 @@ import parallel
 import ./avenue { Avenue }
 import ./batch
 import ./guess { Loads }
+import ./lights { Schedule }
 import ./plan { PackedPlan }
 import ./road { Road }
 import ./rows { width }
@@ -26,8 +27,10 @@ pub fn Trials.delays(self, plans: [PackedPlan]) -> List<Int> {
   // The most strained take the longest, so they start first. They're also in the batch that isn't
   // full, where they slow down the fewest others.
   batches = order.chunks(width).list().reversed()
-  found =
-    parallel.map(batches, chosen => batch.delays(@road, chosen.map(i => plans[i].unpack(@needs))))
+  found = parallel.map(batches, chosen => {
+    batch.delays(@road, Schedule.of(@road, chosen.size, lane => plans[chosen[lane]].unpack(@needs)))
+  })
+
   var delays = List.filled(plans.size, 0)
   for n, chosen in batches {
     for lane, i in chosen { delays[i] = found[n][lane] }

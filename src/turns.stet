@@ -4,8 +4,7 @@
 // traffic leaves the avenue, so nothing waits for it, and it's counted after the span has been run.
 import ./bays { Bay, Tick, advance_bay, rows_in_bay, serve, with_length }
 import ./compass { Turn }
-import ./lights { Phase, Span, bit_of, max_span }
-import ./plan { Plan }
+import ./lights { Phase, Schedule, Span, bit_of, max_span }
 import ./road { Shape, Share, Way }
 import ./rows {
   Row, WideRow, any_over, fraction_of, lower, minus, plus, same, scaled, share_of, wide_plus, width,
@@ -29,13 +28,13 @@ pub type History {
 pub fn History.new(turns: [Turns], phase: Phase) -> History {
   // A queue that clears in each cycle is never this old as a span begins.
   longest_queued = min(phase.longest_cycle + max_span, max_seconds_queued)
-  seconds = longest_queued + max_span + (turns.map(each => each.lag).max() else 0)
-  History {
-    rows: List.filled(seconds * turns.size, zeros),
-    links: turns.size,
-    next: 0,
-    longest_queued: u16(longest_queued),
-  }
+  margin = max_span + (turns.map(each => each.lag).max() else 0)
+
+  // If every batch asks for the same amount, each one can reuse the last one's memory.
+  var rows = List<Row>()
+  rows.reserve((max_seconds_queued + margin) * turns.size)
+  rows.grow_by((longest_queued + margin) * turns.size, zeros)
+  History { rows, links: turns.size, next: 0, longest_queued: u16(longest_queued) }
 }
 
 // Returns where the next second's rows go.
@@ -163,12 +162,12 @@ pub fn Turns.new(
   way: Way,
   link: u32,
   fork: u32,
-  plans: [Plan],
+  schedule: Schedule,
   layout: Layout,
   edit rows: List<Row>,
 ) -> Turns {
-  left = Bay.new(way, :left, way.trunk.shape.passes, plans, layout, edit rows)
-  right = Bay.new(way, :right, way.trunk.shape.passes, plans, layout, edit rows)
+  left = Bay.new(way, :left, way.trunk.shape.passes, schedule, layout, edit rows)
+  right = Bay.new(way, :right, way.trunk.shape.passes, schedule, layout, edit rows)
   Turns {
     forked: [0; width],
     lag: min(left.seconds_to_cross(), max_seconds_to_cross),
