@@ -1,5 +1,6 @@
 // A timing for each intersection, from west to east. They share a cycle, so they stay in step.
 import arrays
+import ./compass { Heading, Signal }
 import ./timing { Choice, Cycle, LeftTurn, Needs, Timing }
 
 pub type Plan { pub readonly cycle: Cycle, pub readonly timings: List<Timing> }
@@ -17,7 +18,19 @@ pub fn Plan.nearest(needs: [Needs], cycle: Cycle, wishes: [Choice]) -> Plan {
   Plan { cycle, timings }
 }
 
-// A plan's choices in a tenth of the memory. It has to go through `Plan.nearest` to be run.
+// How much later this intersection turns green than its western neighbor does, if it has one.
+pub fn Plan.wave_gap(self, i: Size, heading: Heading) -> Int {
+  if i == 0 { return 0 }
+  signal: Signal = :vehicles(heading, :through)
+  shorter_way(@timings[i].green(signal).start - @timings[i - 1].green(signal).start, @cycle)
+}
+
+// Goes forward or backward around the cycle, whichever is shorter.
+pub fn shorter_way(seconds: Int, cycle: Cycle) -> Int {
+  (seconds + cycle / 2).floor_mod(cycle) - cycle / 2
+}
+
+// A plan's choices in a sixth of the memory. It has to go through `Plan.nearest` to be run.
 pub data PackedPlan { cycle: Cycle, choices: List<PackedChoice> }
 
 pub type PackedChoice {
@@ -25,14 +38,20 @@ pub type PackedChoice {
   avenue_half: u16,
   left_seconds: [u16; 4],
   goes_last: [Bool; 4],
+  // Eastbound and westbound. They follow from the choices, but make plans quick to compare.
+  pub readonly wave_gaps: [i16; 2],
 }
 
 pub fn Plan.pack(self) -> PackedPlan {
-  choices = @timings.map(timing => PackedChoice {
-    offset: u16(timing.choice.offset),
-    avenue_half: u16(timing.choice.avenue_half),
-    left_seconds: arrays.map(timing.choice.lefts, left => u16(left.seconds)),
-    goes_last: arrays.map(timing.choice.lefts, left => left.goes_last),
+  choices = List.filled_by(@timings.size, i => {
+    choice = @timings[i].choice
+    PackedChoice {
+      offset: u16(choice.offset),
+      avenue_half: u16(choice.avenue_half),
+      left_seconds: arrays.map(choice.lefts, left => u16(left.seconds)),
+      goes_last: arrays.map(choice.lefts, left => left.goes_last),
+      wave_gaps: [i16(@wave_gap(i, :eastbound)), i16(@wave_gap(i, :westbound))],
+    }
   })
 
   PackedPlan { cycle: @cycle, choices }

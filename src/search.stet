@@ -1,11 +1,9 @@
 // Improves plans in rounds. Each round varies and mixes the best plans so far, runs them all, and
 // keeps the best of the old and the new.
-import parallel
 import random
 import ./avenue { Avenue }
-import ./compass { Heading, Signal }
 import ./guess { Wave }
-import ./plan { PackedPlan, Plan }
+import ./plan { PackedPlan, Plan, shorter_way }
 import ./road { Road, rounded_ratio }
 import ./timing { Choice, Cycle }
 import ./trials { Trials }
@@ -20,23 +18,7 @@ pub type Count = Int where 1 <= it <= 1_000_000
 
 pub data Effort { rounds: Count, plans_per_round: Count, seed: Int }
 
-pub data Scored {
-  plan: PackedPlan,
-  delay: Int,
-  wave_gaps: List<i16>,  // For each block and direction, so that plans are quick to compare.
-}
-
-fn Scored.of(plan: Plan, delay: Int) -> Scored {
-  var wave_gaps = List<i16>()
-  wave_gaps.reserve(2 * plan.timings.size)
-  for i in 1..plan.timings.size {
-    for heading in [Heading.eastbound, :westbound] {
-      wave_gaps.push(i16(wave_gap(plan, i, heading)))
-    }
-  }
-
-  Scored { plan: plan.pack(), delay, wave_gaps }
-}
+pub data Scored { plan: PackedPlan, delay: Int }
 
 pub type Search {
   effort: Effort,
@@ -86,16 +68,15 @@ pub fn Search.improve(edit self) {
   var field = Set.of(@survivors.map(scored => scored.plan))
   known = field.size
   for _ in 0..@effort.plans_per_round { field.add(@new_plan().pack()) }
-  plans = field.keys()
-  @compete(plans[known..])
+  var plans = List<PackedPlan>()
+  for plan in take field { plans.push(plan) }
+  @compete(plans.split_off(known))
 }
 
-fn Search.compete(edit self, plans: [PackedPlan]) {
+fn Search.compete(edit self, take plans: List<PackedPlan>) {
   delays = @trials.delays(plans)
-  newcomers =
-    parallel.filled_by(plans.size, i => Scored.of(plans[i].unpack(@trials.needs), delays[i]))
   var field = replace(edit @survivors, [])
-  for scored in take newcomers { field.push(scored) }
+  for i, plan in take plans { field.push(Scored { plan, delay: delays[i] }) }
   @survivors = select(field, @spacing())
   @rounds_done += 1
 }
@@ -123,34 +104,21 @@ fn select(take field: List<Scored>, spacing: Int) -> List<Scored> {
 
 // The same delay nearly always means the same plan, or one that differs in nothing that matters.
 fn is_distinct(a: Scored, b: Scored, spacing: Int) -> Bool {
-  a.delay != b.delay and distance(a, b) >= spacing
+  a.delay != b.delay and distance(a.plan, b.plan) >= spacing
 }
 
 // How far apart two plans' cycles and green waves are, in seconds.
-fn distance(a: Scored, b: Scored) -> Int {
-  cycle = a.plan.cycle
-  var total = (cycle - b.plan.cycle).abs() * a.plan.choices.size / 2
-  for i, gap in a.wave_gaps {
-    var apart = (Int(gap) - b.wave_gaps[i]).abs()
-    if apart > cycle { apart %= cycle }
-    total += min(apart, cycle - apart)
+fn distance(a: PackedPlan, b: PackedPlan) -> Int {
+  var total = (a.cycle - b.cycle).abs() * a.choices.size / 2
+  for i, choice in a.choices {
+    for direction in 0..2 {
+      var apart = (Int(choice.wave_gaps[direction]) - b.choices[i].wave_gaps[direction]).abs()
+      if apart > a.cycle { apart %= a.cycle }
+      total += min(apart, a.cycle - apart)
+    }
   }
 
   total
-}
-
-// How much later this intersection turns green than its western neighbor does.
-fn wave_gap(plan: Plan, i: Size, heading: Heading) -> Int {
-  signal: Signal = :vehicles(heading, :through)
-  shorter_way(
-    plan.timings[i].green(signal).start - plan.timings[i - 1].green(signal).start,
-    plan.cycle,
-  )
-}
-
-// Goes forward or backward around the cycle, whichever is shorter.
-fn shorter_way(seconds: Int, cycle: Cycle) -> Int {
-  (seconds + cycle / 2).floor_mod(cycle) - cycle / 2
 }
 
 fn Search.new_plan(edit self) -> Plan {

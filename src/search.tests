@@ -1,3 +1,4 @@
+import ./compass { Heading }
 import ./samples
 import ./traffic
 
@@ -16,7 +17,7 @@ test "the search gives the only traffic all the green that it can, and a green w
   by_hand = samples.simple_plan(avenue, 40, [(0, 26), (10, 26)])
   expect search.best().delay <= traffic.run(road, by_hand, (_, _) => {}).delay()
   expect search.best_plan().timings[0].choice.avenue_half == 26
-  expect wave_gap(search.best_plan(), 1, :eastbound) == 10
+  expect search.best_plan().wave_gap(1, :eastbound) == 10
 }
 
 test "every survivor is a plan for this avenue, and the best has its true delay" (seed: u32) {
@@ -38,7 +39,7 @@ test "every survivor is a plan for this avenue, and the best has its true delay"
 test "a plan that's too much like a better one is passed over" {
   avenue = samples.straight_pair(100, 900, "0:03")
   field = [(7, 11), (5, 10), (9, 30), (9, 45)].map(((delay, offset)) => {
-    Scored.of(samples.simple_plan(avenue, 60, [(0, 30), (offset, 30)]), delay)
+    Scored { plan: samples.simple_plan(avenue, 60, [(0, 30), (offset, 30)]).pack(), delay }
   })
 
   expect select(field, 0).map(scored => scored.delay) == [5, 7, 9]
@@ -55,7 +56,7 @@ fn plain_distance(a: Plan, b: Plan) -> Int {
   var total = (a.cycle - b.cycle).abs() * a.timings.size / 2
   for i in 1..a.timings.size {
     for heading in [Heading.eastbound, :westbound] {
-      total += shorter_way(wave_gap(a, i, heading) - wave_gap(b, i, heading), a.cycle).abs()
+      total += shorter_way(a.wave_gap(i, heading) - b.wave_gap(i, heading), a.cycle).abs()
     }
   }
 
@@ -68,5 +69,5 @@ test "a packed plan comes back the same, and is as far from another" (seed: u32)
   a = samples.random_plan(edit rng, avenue)
   b = samples.random_plan(edit rng, avenue)
   expect a.pack().unpack(avenue.all_needs()) == a
-  expect distance(Scored.of(a, 0), Scored.of(b, 0)) == plain_distance(a, b)
+  expect distance(a.pack(), b.pack()) == plain_distance(a, b)
 }
