@@ -3,11 +3,14 @@
 // It makes the same moves as traffic.stet. But adding up what stood still in each cell would double
 // the work, so the delay is worked out as the time that all the traffic spent here, less the
 // seconds in which it moved. That only needs a count at each fork and at the exits.
+//
+// Time goes in spans of up to 16 seconds. As each begins, the batch decides which parts of the road
+// have to be worked on cell by cell, which are only those where room may run short in some lane.
 import ./bays { Bay, Tick, rows_in_bay }
 import ./entrances { Entrance, EntranceCells }
 import ./lights { Phase, Schedule, Span, bit_of, max_span }
 import ./links { Group, Link }
-import ./road { Road, way_index }
+import ./road { Road }
 import ./rows { Row, zeros }
 import ./tape { Departures, Gate }
 import ./turns { History, TurnCells, Turns }
@@ -163,6 +166,7 @@ inline fn Batch.begin_span(edit self, road: Road, span: Span) {
 // Returns how many seconds it ran. It stops early if a counted street is about to be held up.
 inline fn Batch.run_span(edit self, span: Span) -> Span {
   for second in 0..span {
+    // Each step reads cells that a later one changes, so they have to stay in this order.
     tick = Tick { second, bit: bit_of(second) }
     for entrance in @busy_entrances { entrance.advance(edit @rows, edit @tape, tick) }
     for group in reverse @groups { group.hold_back(edit @tape, second) }

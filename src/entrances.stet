@@ -2,9 +2,7 @@
 //
 // A quiet side street is counted, as bays.stet describes. What reaches its stop lines is then known
 // from the arrivals alone, so it runs a whole span at once, ahead of the avenue.
-import arrays
 import ./bays { Bay, Tick, advance_bay, rows_in_bay, serve, with_length }
-import ./compass { Turn }
 import ./lights { Phase, Schedule, Second, Span, bit_of, if_green, max_span }
 import ./road { Road, Shape, Share }
 import ./rows {
@@ -104,7 +102,7 @@ pub fn Entrance.note_arrivals(edit self, road: Road, now: Size) {
   @arriving = u16(road.arrivals_at(@way, now))
   @cells.arriving = min(@arriving, @cells.wide.passes)
   amounts = road.ways[@way].split(road.arrivals_at(@way, now - @seconds_to_cross()))
-  @reaching = arrays.map(amounts, amount => u16(amount))
+  @reaching = [u16(amounts[0]), u16(amounts[1]), u16(amounts[2])]
 }
 
 // Decides whether the street is counted in this span, and if so, runs all of it.

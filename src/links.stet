@@ -10,8 +10,6 @@
 //
 // Nothing is held back behind a cell that has at most a second's full flow. So a trunk is only
 // worked on as far back as its longest queue in any lane, in groups of cells.
-import hint
-import hint
 import ./bays { Bay, Tick, advance_bay, rows_in_bay, with_length }
 import ./lights { Second, Span, max_span }
 import ./road { Shape, Way }
@@ -118,7 +116,6 @@ pub inline fn Link.follow_queue(
   edit groups: List<Group>,
 ) -> Bool {
   if not any_over(tape[Int(@watched) + second], same(@shape.passes)) { return false }
-  hint.cold_path()
   @extend(edit groups)
   @is_all_worked_on()
 }

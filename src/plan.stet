@@ -1,5 +1,4 @@
 // A timing for each intersection, from west to east. They share a cycle, so they stay in step.
-import arrays
 import ./compass { Heading, Signal }
 import ./timing { Choice, Cycle, LeftTurn, Needs, Timing }
 
@@ -45,11 +44,16 @@ pub type PackedChoice {
 pub fn Plan.pack(self) -> PackedPlan {
   choices = List.filled_by(@timings.size, i => {
     choice = @timings[i].choice
+    var left_seconds = [u16(0); 4], goes_last = [false; 4]
+    for heading, left in choice.lefts {
+      (left_seconds[heading], goes_last[heading]) = (u16(left.seconds), left.goes_last)
+    }
+
     PackedChoice {
       offset: u16(choice.offset),
       avenue_half: u16(choice.avenue_half),
-      left_seconds: arrays.map(choice.lefts, left => u16(left.seconds)),
-      goes_last: arrays.map(choice.lefts, left => left.goes_last),
+      left_seconds,
+      goes_last,
       wave_gaps: [i16(@wave_gap(i, :eastbound)), i16(@wave_gap(i, :westbound))],
     }
   })
@@ -58,13 +62,16 @@ pub fn Plan.pack(self) -> PackedPlan {
 }
 
 pub fn PackedPlan.wishes(self) -> List<Choice> {
-  @choices.map(choice => Choice {
-    offset: choice.offset,
-    avenue_half: choice.avenue_half,
-    lefts: arrays.map([0, 1, 2, 3], i => LeftTurn {
-      seconds: choice.left_seconds[i],
-      goes_last: choice.goes_last[i],
-    }),
+  @choices.map(choice => {
+    var lefts = [LeftTurn { seconds: 0, goes_last: false }; 4]
+    for heading, edit left in lefts {
+      left = LeftTurn {
+        seconds: choice.left_seconds[heading],
+        goes_last: choice.goes_last[heading],
+      }
+    }
+
+    Choice { offset: choice.offset, avenue_half: choice.avenue_half, lefts }
   })
 }
 

@@ -1,8 +1,8 @@
 // A row has one number for each of 32 plans, and each operation here is one SIMD instruction.
 //
 // The wrapping operators keep overflow tests out of the vector code. They never wrap, except where
-// a comment says so: a cell never holds more than its Shape's u16, and no more is taken from a cell
-// than it holds.
+// a comment says so: a cell never holds more than its Shape's u16, no more is taken from a cell
+// than it holds, and a span is short enough that its full flow fits in a u16.
 import masks
 import ./road { Shape, Share }
 

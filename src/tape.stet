@@ -2,7 +2,7 @@
 //
 // Traffic that crosses a stop line goes to a Gate, which is a block's entrance or a way off the
 // avenue. A gate has a row for what enters in each second of the span, and one for its room.
-import ./compass { Heading, Turn }
+import ./compass { Turn }
 import ./lights { Second, Span, max_span }
 import ./road { Road, Way }
 import ./rows { Row, TotalRow, WideRow, plus, same, wide_plus, width, zeros }
