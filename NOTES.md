@@ -39,4 +39,5 @@
   waiting to enter adds its own length.
 - An approach's Vehicles are all those that reached it, even if they hadn't left by the end.
 - An avenue whose crossings don't fit in the longest cycle is refused.
+- The report's count of plans includes any repeats, though a repeat isn't run again.
 - The same file, options and seed always give the same report.
