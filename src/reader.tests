@@ -1,3 +1,6 @@
+import random
+import ./samples
+
 const sample = """
   # Two intersections
   speed 40
@@ -43,6 +46,12 @@ test "every part of a description is read" {
   }
 
   expect result.shortest_cycle() == (5 + 4 + 12 + 4 + 5 + 4) + (20 + 4 + 5 + 4)
+}
+
+test "each number is read into its own intersection and approach" (seed: u32) {
+  var rng = random.new(seed)
+  written = samples.uneven_avenue(edit rng)
+  expect read_avenue(samples.description(written)) == written
 }
 
 test "a file from Windows reads the same" {

@@ -1,10 +1,12 @@
 // Avenues for the tests of several modules.
 import random
-import ./avenue { Avenue }
+import ./avenue { Approach, Avenue, Intersection, Settings, time_text }
 import ./compass { Heading }
+import ./guess { Loads, Wave }
 import ./plan { Plan }
 import ./reader
-import ./timing { Choice, LeftTurn }
+import ./road { Road }
+import ./timing { Choice, LeftTurn, max_cycle }
 
 // Two intersections, with traffic only on the avenue and no turns. At 36 km/h a cell is 10 m long.
 pub fn straight_pair(block: Int, hourly: Int, until: Str) -> Avenue {
@@ -89,6 +91,115 @@ pub fn random_peak(edit rng: random.Rng) -> Avenue {
   }
 
   reader.read_avenue(text)
+}
+
+// Up to a quarter of an hour on an avenue whose numbers aren't round, so that it finds the edges of
+// the rounding and of each limit.
+pub fn uneven_avenue(edit rng: random.Rng) -> Avenue {
+  settings = Settings {
+    speed: mostly_low(edit rng, 20, 120),
+    saturation: rng.between(600, 2400),
+    clearance: mostly_low(edit rng, 1, 7),
+    min_green: mostly_low(edit rng, 1, 12),
+    shortest_cycle: 1,
+  }
+
+  var result = Avenue { settings, times: [60 * rng.below(1400)], intersections: [], blocks: [] }
+  for i in 0..rng.between(1, 5) { result.times.push(result.times[i] + 60 * rng.between(1, 3)) }
+  for _ in 0..rng.below(4) { result.blocks.push(mostly_low(edit rng, 30, 600)) }
+  for i in 0..=result.blocks.size {
+    result.intersections.push(Intersection {
+      name: "Number {i}",
+      to_cross_avenue: mostly_low(edit rng, 1, 30),
+      to_cross_street: mostly_low(edit rng, 1, 20),
+      approaches: Heading.all.map(heading => uneven_approach(edit rng, result, i, heading)),
+    })
+  }
+
+  result.settings.longest_cycle = mostly_low(edit rng, result.shortest_cycle(), max_cycle)
+  result
+}
+
+fn uneven_approach(edit rng: random.Rng, so_far: Avenue, i: Size, heading: Heading) -> Approach {
+  block = so_far.block_behind(i, heading)
+  periods = if block is none { so_far.times.size - 1 } else { 0 }
+  if block is none and rng.below(8) == 0 {
+    return Approach { lanes: 1, bay_meters: 40, shares: [0; 3], arrivals: List.filled(periods, 0) }
+  }
+
+  left = uneven_share(edit rng, 100)
+  right = uneven_share(edit rng, 100 - left)
+  lanes = mostly_low(edit rng, 1, min(360 / so_far.settings.speed, 8))
+  percent_full = mostly_low(edit rng, 1, if heading.is_on_avenue() { 200 } else { 100 })
+  most = lanes * so_far.settings.saturation * percent_full / 100
+  Approach {
+    lanes,
+    bay_meters: rng.between(1, min(block else 300, pick(edit rng, [60, 120, 300]))),
+    shares: [left, 100 - left - right, right],
+    arrivals: List.filled_by(periods, _ => mostly_low(edit rng, 0, most)),
+  }
+}
+
+fn uneven_share(edit rng: random.Rng, most: Int) -> Int {
+  if rng.below(5) == 0 { 0 } else { mostly_low(edit rng, 0, most) }
+}
+
+// One in twelve is the highest, since that's where a narrow integer would overflow.
+fn mostly_low(edit rng: random.Rng, low: Int, high: Int) -> Int {
+  if rng.below(12) == 0 { high } else { rng.between(low, rng.between(low, high)) }
+}
+
+// Writes an avenue as the planning office would.
+pub fn description(avenue: Avenue) -> Text {
+  settings = avenue.settings
+  var text = """
+    speed {settings.speed}
+    lanes {settings.lanes}
+    saturation {settings.saturation}
+    clearance {settings.clearance}
+    min-green {settings.min_green}
+    cycle {settings.shortest_cycle} {settings.longest_cycle}
+    times {avenue.times.map(time_text).join(" ")}
+
+    """
+  for i, site in avenue.intersections {
+    if i > 0 { text += "block {avenue.blocks[i - 1]}\n" }
+    text += "intersection {site.name}\n"
+    text += "crossing avenue {site.to_cross_avenue} street {site.to_cross_street}\n"
+    for heading in Heading.all {
+      text += "{heading.name} {approach_text(avenue.approach(i, heading))}\n"
+    }
+  }
+
+  text
+}
+
+fn approach_text(approach: Approach) -> Text {
+  if approach.shares == [0; 3] { return "none" }
+  turns = "left {approach.shares[0]} right {approach.shares[2]}"
+  options = "{turns} lanes {approach.lanes} bay {approach.bay_meters}"
+  if approach.arrivals.is_empty() { return options }
+  "{options} arrivals {approach.arrivals.map(rate => "{rate}").join(" ")}"
+}
+
+// Plans that suit the traffic and differ a little, as in a search. A batch of them skips far more
+// than one of random plans does, since that has a jam in some lane nearly everywhere.
+pub fn similar_plans(edit rng: random.Rng, avenue: Avenue, count: Size) -> List<Plan> {
+  road = Road.of(avenue)
+  loads = Loads.of(avenue, road)
+  shortest = rng.between(avenue.shortest_cycle(), avenue.settings.longest_cycle)
+  wave = Wave.all[rng.below(Wave.all.size)]
+  List.filled_by(count, _ => {
+    cycle = min(shortest + rng.below(8), avenue.settings.longest_cycle)
+    var wishes = guess.first_guess(avenue, road, loads, cycle, wave).pack().wishes()
+    for edit wish in wishes {
+      wish.offset += rng.between(-6, 6)
+      wish.avenue_half += rng.between(-3, 3)
+      wish.lefts[rng.below(4)].goes_last = true
+    }
+
+    Plan.nearest(avenue.all_needs(), cycle, wishes)
+  })
 }
 
 pub fn random_plan(edit rng: random.Rng, avenue: Avenue) -> Plan {
