@@ -10,6 +10,9 @@ pub fn Plan.nearest(needs: [Needs], cycle: Cycle, wishes: [Choice]) -> Plan {
   require wishes.size == needs.size
   claim result.cycle == cycle and result.timings.size == needs.size
   claim every i in 0..needs.size { result.timings[i].needs == needs[i] }
+  claim every i in 0..needs.size {
+    result.timings[i] == Timing.nearest(needs[i], cycle, wishes[i])
+  }
 
   var timings = List<Timing>()
   timings.reserve(wishes.size)
@@ -41,7 +44,19 @@ pub type PackedChoice {
   pub readonly wave_gaps: [i16; 2],
 }
 
+spec fn stands_for(packed: PackedChoice, choice: Choice) -> Bool {
+  packed.offset == choice.offset
+    and packed.avenue_half == choice.avenue_half
+    and every heading, left in choice.lefts {
+      packed.left_seconds[heading] == left.seconds and packed.goes_last[heading] == left.goes_last
+    }
+}
+
 pub fn Plan.pack(self) -> PackedPlan {
+  claim result.cycle == @cycle and result.choices.size == @timings.size
+  claim every i, timing in @timings { stands_for(result.choices[i], timing.choice) }
+  claim never panics
+
   choices = List.filled_by(@timings.size, i => {
     choice = @timings[i].choice
     var left_seconds = [u16(0); 4], goes_last = [false; 4]
@@ -62,6 +77,9 @@ pub fn Plan.pack(self) -> PackedPlan {
 }
 
 pub fn PackedPlan.wishes(self) -> List<Choice> {
+  claim result.size == @choices.size
+  claim every i, packed in @choices { stands_for(packed, result[i]) }
+
   @choices.map(choice => {
     var lefts = [LeftTurn { seconds: 0, goes_last: false }; 4]
     for heading, edit left in lefts {
@@ -75,4 +93,25 @@ pub fn PackedPlan.wishes(self) -> List<Choice> {
   })
 }
 
-pub fn PackedPlan.unpack(self, needs: [Needs]) -> Plan { Plan.nearest(needs, @cycle, @wishes()) }
+pub fn PackedPlan.unpack(self, needs: [Needs]) -> Plan {
+  require needs.size == @choices.size
+  require every site in needs { site.shortest_cycle() <= @cycle }
+  claim never panics
+
+  Plan.nearest(needs, @cycle, @wishes())
+}
+
+// A plan unpacks to just what was packed.
+pub proof fn unpacks_as_it_was(plan: Plan, needs: [Needs]) {
+  require needs.size == plan.timings.size
+  require every i, timing in plan.timings { timing.needs == needs[i] }
+  claim plan.pack().unpack(needs) == plan
+
+  wishes = plan.pack().wishes()
+  prove every i, timing in plan.timings { wishes[i] == timing.choice }
+  prove every i, each in plan.timings {
+    Timing.nearest(needs[i], plan.cycle, wishes[i]) == each
+  } by {
+    timing.nearest_keeps_a_timing(each)
+  }
+}

@@ -71,7 +71,7 @@ spec fn left_fits(needs: Needs, left: LeftTurn, heading: Heading, half: Int) -> 
   if needs.uses(heading, :left) {
     needs.min_green <= left.seconds <= needs.longest_left(heading, half)
   } else {
-    left.seconds == 0
+    left.seconds == 0 and not left.goes_last
   }
 }
 
@@ -201,6 +201,11 @@ pub proof fn walkers_get_their_time(timing: Timing, side: Side, cycles: u32, ste
     :walkers(side),
     cycles * timing.cycle + timing.green(:walkers(side)).start + step,
   )
+}
+
+// A choice that's already safe is left as it is.
+pub proof fn nearest_keeps_a_timing(timing: Timing) {
+  claim Timing.nearest(timing.needs, timing.cycle, timing.choice) == timing
 }
 
 // Nobody is left at a light that never changes.
