@@ -61,7 +61,26 @@ pub fn Avenue.block_behind(self, intersection: Size, heading: Heading) -> Meters
   }
 }
 
+// Whether these are the times and the movements that the office gave for this intersection.
+pub spec fn Avenue.asks_for(self, intersection: Int, needs: Needs) -> Bool {
+  site = @intersections.get(intersection) else return false
+  needs.clearance == @settings.clearance
+    and needs.min_green == @settings.min_green
+    and needs.to_cross_avenue == site.to_cross_avenue
+    and needs.to_cross_street == site.to_cross_street
+    and every heading: Heading {
+      site.approaches.get(Int(heading)) is some(approach)
+        and every turn: Turn { needs.uses(heading, turn) == (approach.share(turn) > 0) }
+    }
+}
+
+pub spec fn Avenue.asks_for_all(self, needs: [Needs]) -> Bool {
+  needs.size == @intersections.size and every i in 0..needs.size { @asks_for(i, needs[i]) }
+}
+
 pub fn Avenue.needs(self, intersection: Size) -> Needs {
+  claim @asks_for(intersection, result)
+
   site = @intersections[intersection]
   var is_used = [[false; 3]; 4]
   for heading in 0..4 {
@@ -79,7 +98,11 @@ pub fn Avenue.needs(self, intersection: Size) -> Needs {
   }
 }
 
-pub fn Avenue.all_needs(self) -> List<Needs> { List.filled_by(@intersections.size, i => @needs(i)) }
+pub fn Avenue.all_needs(self) -> List<Needs> {
+  claim @asks_for_all(result)
+
+  List.filled_by(@intersections.size, i => @needs(i))
+}
 
 // The shortest cycle that the office allows and that every intersection can run.
 pub fn Avenue.shortest_cycle(self) -> Int {

@@ -13,6 +13,11 @@ import ./road { Road }
 import ./search { Count, Effort, Search }
 import ./traffic
 
+// The timings are printed for the avenue that was read, and are those that the plain run measured.
+claim before report.timings(shown, plan) {
+  reader.read_avenue returned shown and traffic.run(plan: plan) returned _
+}
+
 // Finds the signal timings that delay an avenue's traffic the least.
 data Options {
   file: cli.FileOrDash,  // the avenue's description, or - for standard input

@@ -1,9 +1,17 @@
 // A timing for each intersection, from west to east. They share a cycle, so they stay in step.
+import ./avenue { Avenue }
 import ./compass { Heading, Signal }
 import ./timing { Choice, Cycle, LeftTurn, Needs, Timing }
 
 pub type Plan { pub readonly cycle: Cycle, pub readonly timings: List<Timing> }
   claim every timing in @timings { timing.cycle == @cycle }
+
+// Whether each intersection has a timing that was made for it. What timing.stet proves then holds
+// for the office's own crossing times, clearance and minimum green.
+pub spec fn Plan.is_for(self, avenue: Avenue) -> Bool {
+  @timings.size == avenue.intersections.size
+    and every i, timing in @timings { avenue.asks_for(i, timing.needs) }
+}
 
 // Returns the safe plan that's nearest to what was wished for.
 pub fn Plan.nearest(needs: [Needs], cycle: Cycle, wishes: [Choice]) -> Plan {

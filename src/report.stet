@@ -23,21 +23,13 @@ pub fn summary(road: Road, traffic: Traffic, plans_tried: Int, first_delay: Int)
 }
 
 pub fn timings(avenue: Avenue, plan: Plan) -> Text {
+  // No plan is printed unless it has this avenue's crossing times, clearance and minimum green.
+  proved require plan.is_for(avenue)
+
   var rows: List<List<Text>> = [
     ["Intersection", "Approach", "Left", "Through", "Right", "Crosswalk", "Walk"],
   ]
-  for i, timing in plan.timings {
-    for heading in Heading.all {
-      side = Side.all.first_where(each => each.traffic_beside() == heading)
-        else panic("every heading has a crosswalk on its right")
-      var row: List<Text> = [
-        if heading is :eastbound { avenue.intersections[i].name } else { "" },
-        heading.name,
-      ]
-      for turn in Turn.all { row.push(green_text(timing, :vehicles(heading, turn))) }
-      rows.push(row + ["{side.name} side", green_text(timing, :walkers(side))])
-    }
-  }
+  rows.append(timing_rows(avenue, plan))
 
   """
     TIMINGS
@@ -48,11 +40,60 @@ pub fn timings(avenue: Avenue, plan: Plan) -> Text {
     """
 }
 
+fn timing_rows(avenue: Avenue, plan: Plan) -> List<List<Text>> {
+  // Each intersection has a row for each heading, with its own name and its own timing.
+  claim result.size == 4 * plan.timings.size
+  claim every n, row in result {
+    row == timing_row(avenue.intersections[n / 4].name, plan.timings[n / 4], Heading.all[n % 4])
+  }
+
+  List.filled_by(4 * plan.timings.size, n => {
+    timing_row(avenue.intersections[n / 4].name, plan.timings[n / 4], Heading.all[n % 4])
+  })
+}
+
+fn timing_row(name: Str, timing: Timing, heading: Heading) -> List<Text> {
+  // Each green is in its own turn's column, or beside its own crosswalk's name.
+  claim result.size == 7 and result[1] == heading.name
+  claim every turn: Turn {
+    result[2 + Int(turn)] == green_text(timing, :vehicles(heading, turn))
+  }
+
+  claim every side: Side {
+    if side.traffic_beside() == heading {
+      result[5] == "{side.name} side" and result[6] == green_text(timing, :walkers(side))
+    }
+  }
+
+  side = Side.all.first_where(each => each.traffic_beside() == heading)
+    else panic("every heading has a crosswalk on its right")
+  var row: List<Text> = [if heading is :eastbound { name } else { "" }, heading.name]
+  for turn in Turn.all { row.push(green_text(timing, :vehicles(heading, turn))) }
+  row + ["{side.name} side", green_text(timing, :walkers(side))]
+}
+
 fn green_text(timing: Timing, signal: Signal) -> Text {
+  // A dash is never green, and anything else is green from its first number until its second.
+  claim if timing.green(signal).seconds == 0 {
+    result == "-" and every second: Size { not timing.is_green(signal, second) }
+  } else {
+    green = timing.green(signal)
+    any end in 1..=timing.cycle {
+      result == "{green.start}-{end} ({green.seconds})" and every second: Size {
+        timing.is_green(signal, second) == is_within(second % timing.cycle, green.start, end)
+      }
+    }
+  }
+
   green = timing.green(signal)
   if green.seconds == 0 { return "-" }
   end = (green.start + green.seconds - 1) % timing.cycle + 1
   "{green.start}-{end} ({green.seconds})"
+}
+
+// How the office reads a green. One that ends before it starts runs on into the next cycle.
+spec fn is_within(second: Int, start: Int, end: Int) -> Bool {
+  if start < end { start <= second < end } else { second >= start or second < end }
 }
 
 pub fn delays(avenue: Avenue, road: Road, traffic: Traffic, survey: Survey) -> Text {

@@ -28,10 +28,15 @@ pub type Search {
   rng: random.Rng,
   survivors: List<Scored>,  // The best comes first.
   pub readonly rounds_done: Size,
+  pub readonly avenue: ProofOnly<Avenue>,
 }
+  claim @avenue.asks_for_all(@trials.needs)
+  claim every method { identical(@avenue, old @avenue) }
 
 // Runs the first round, which spreads its guesses over all the cycle lengths.
 pub fn Search.start(avenue: Avenue, road: Road, effort: Effort) -> Search {
+  claim identical(result.avenue, avenue)
+
   var search = Search {
     effort,
     trials: Trials.new(avenue, road),
@@ -40,6 +45,7 @@ pub fn Search.start(avenue: Avenue, road: Road, effort: Effort) -> Search {
     rng: random.new(effort.seed),
     survivors: [],
     rounds_done: 0,
+    avenue: proof_only(avenue),
   }
 
   cycle_count = search.longest_cycle - search.shortest_cycle + 1
@@ -54,7 +60,11 @@ pub fn Search.start(avenue: Avenue, road: Road, effort: Effort) -> Search {
 
 pub fn Search.best(self) -> read Scored { @survivors[0] }
 
-pub fn Search.best_plan(self) -> Plan { @best().plan.unpack(@trials.needs) }
+pub fn Search.best_plan(self) -> Plan {
+  claim result.is_for(@avenue)
+
+  @best().plan.unpack(@trials.needs)
+}
 
 pub fn Search.is_done(self) -> Bool { @rounds_done >= @effort.rounds }
 
