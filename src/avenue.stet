@@ -61,6 +61,26 @@ pub fn Avenue.block_behind(self, intersection: Size, heading: Heading) -> Meters
   }
 }
 
+// Vehicles per hour in a period. Traffic enters on the side streets and at the avenue's two ends.
+pub spec fn Avenue.hourly(self, intersection: Int, heading: Heading, period: Int) -> Int {
+  if heading is :eastbound and intersection > 0 { return 0 }
+  if heading is :westbound and intersection < @intersections.size - 1 { return 0 }
+  site = @intersections.get(intersection) else return 0
+  approach = site.approaches.get(Int(heading)) else return 0
+  approach.arrivals.get(period) else 0
+}
+
+pub spec fn Avenue.total_hourly(self, period: Int) -> Int {
+  range_list(0, 4 * @intersections.size).sum(n => @hourly(n / 4, Heading.all[n % 4], period))
+}
+
+// What the office says arrives between two times, in 3,600ths of a vehicle.
+pub spec fn Avenue.arrivals_between(self, start: Int, end: Int) -> Int {
+  range_list(0, @times.size - 1).sum(period => {
+    max(min(@times[period + 1], end) - max(@times[period], start), 0) * @total_hourly(period)
+  })
+}
+
 // Whether these are the times and the movements that the office gave for this intersection.
 pub spec fn Avenue.asks_for(self, intersection: Int, needs: Needs) -> Bool {
   site = @intersections.get(intersection) else return false

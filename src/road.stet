@@ -49,6 +49,10 @@ pub fn Shape.room_when_empty(self) -> u16 { min(u16((Int(@holds) * @wave) >> 16)
 // The cells from `first` to `last`, both included, in the order that traffic crosses them.
 pub data Stretch { first: Size, last: Size, shape: Shape } where first <= last
 
+fn Stretch.of(first: Size, count: Int, shape: Shape) -> Stretch {
+  Stretch { first, last: first + count - 1, shape }
+}
+
 pub fn Stretch.size(self) -> Int { @last - @first + 1 }
 
 pub data Bay {
@@ -58,18 +62,24 @@ pub data Bay {
 }
 
 // An approach, as cells.
-pub data Way {
-  intersection: Size,
-  heading: Heading,
-  is_entrance: Bool,
-  lanes: Int,
-  cell_millimeters: Int,
-  trunk: Stretch,
-  fork: Size,      // The first of the fork's three parts, which are in the order of the turns.
-  bays: [Bay; 3],  // By turn.
-  left_share: Share,
-  right_share: Share,  // Of what doesn't turn left, so that 100 percent leaves no remainder.
+pub type Way {
+  pub readonly intersection: Size,
+  pub readonly heading: Heading,
+  pub readonly is_entrance: Bool,
+  pub readonly lanes: Int,
+  pub readonly cell_millimeters: Int,
+  pub readonly trunk: Stretch,
+  // The first of the fork's three parts, which are in the order of the turns.
+  pub readonly fork: Size,
+  pub readonly bays: [Bay; 3],  // By turn.
+  pub readonly left_share: Share,
+  // Of what doesn't turn left, so that 100 percent leaves no remainder.
+  pub readonly right_share: Share,
 }
+  // Its parts follow each other, and share no cell.
+  claim @fork == @trunk.last + 1 and @bays[0].cells.first == @fork + 3
+  claim @bays[1].cells.first == @bays[0].cells.last + 1
+  claim @bays[2].cells.first == @bays[1].cells.last + 1
 
 pub fn Way.has_traffic(self) -> Bool { @bays.any(bay => bay.is_used) }
 
@@ -90,25 +100,107 @@ pub data Period {
   arrivals: List<PerHour>,  // By Way.
 }
 
-pub data Road { ways: List<Way>, cell_count: Size, periods: List<Period> }
+spec fn is_unbroken(periods: [Period]) -> Bool {
+  (every period in periods { period.start < period.end })
+    and every i in 1..periods.size { periods[i].start == periods[i - 1].end }
+}
+
+spec fn only_feeds_entrances(arrivals: [PerHour], ways: [Way]) -> Bool {
+  arrivals.size == ways.size and every i, way in ways { way.is_entrance or arrivals[i] == 0 }
+}
+
+pub spec fn total_arrivals(periods: [Period]) -> Int {
+  periods.sum(period => (period.end - period.start) * period.arrivals.sum())
+}
+
+pub spec fn arrivals_between(periods: [Period], start: Int, end: Int) -> Int {
+  periods.sum(period => {
+    max(min(period.end, end) - max(period.start, start), 0) * period.arrivals.sum()
+  })
+}
+
+// Whether this turn drives into the block that leads up to the other approach.
+pub spec fn Way.turns_into(self, turn: Turn, next: Way) -> Bool {
+  not next.is_entrance
+    and next.heading == @heading.after(turn)
+    and next.intersection == @intersection + if next.heading is :eastbound { 1 } else { -1 }
+}
+
+pub type Road {
+  pub readonly ways: List<Way>,
+  pub readonly cell_count: Size,
+  pub readonly periods: List<Period>,
+}
+  claim every i, way in @ways { i == 4 * way.intersection + Int(way.heading) }
+
+  // No two approaches share a cell.
+  claim every way in @ways { way.last_cell() < @cell_count }
+  claim every later in 0..@ways.size {
+    every i in 0..later { @ways[i].last_cell() < @ways[later].trunk.first }
+  }
+
+  claim every way in @ways {
+    every turn: Turn {
+      if way.bays[Int(turn)].leads_to is some(next) {
+        next < @ways.size and way.turns_into(turn, @ways[next])
+      }
+    }
+  }
+
+  claim @periods.size > 0 and is_unbroken(@periods)
+  claim every period in @periods { only_feeds_entrances(period.arrivals, @ways) }
 
 pub fn way_index(intersection: Size, heading: Heading) -> Size { 4 * intersection + Int(heading) }
 
 pub fn Road.of(avenue: Avenue) -> Road {
-  var road = Road { ways: [], cell_count: 0, periods: [] }
-  for intersection in 0..avenue.intersections.size {
-    for heading in Heading.all { road.add_way(avenue, intersection, heading) }
+  require avenue.blocks.size == avenue.intersections.size - 1, avenue.times.size >= 2
+  require every i in 1..avenue.times.size { avenue.times[i - 1] < avenue.times[i] }
+
+  // Each approach gets the arrivals that the office gave for it, at the same times.
+  claim result.ways.size == 4 * avenue.intersections.size
+  claim result.periods.size == avenue.times.size - 1
+  claim every n, period in result.periods { is_period_of(avenue, n, period) }
+  claim every start: TimeOfDay {
+    every end: TimeOfDay {
+      arrivals_between(result.periods, start, end) == avenue.arrivals_between(start, end)
+    }
   }
 
-  for i in 0..avenue.times.size - 1 {
-    arrivals: List<PerHour> = road.ways.map(way => {
-      if way.is_entrance { avenue.approach(way.intersection, way.heading).arrivals[i] } else { 0 }
-    })
+  var ways = List<Way>(), cell_count: Size = 0
+  for n in 0..4 * avenue.intersections.size {
+    invariant ways.size == n
+    invariant every i, way in ways { way.is_placed(avenue, i / 4, Heading.all[i % 4]) }
+    invariant every way in ways { way.last_cell() < cell_count }
+    invariant every later in 0..n {
+      every i in 0..later { ways[i].last_cell() < ways[later].trunk.first }
+    }
 
-    road.periods.push(Period { start: avenue.times[i], end: avenue.times[i + 1], arrivals })
+    way = Way.of(avenue, n / 4, Heading.all[n % 4], cell_count)
+    cell_count = way.last_cell() + 1
+    ways.push(way)
   }
 
-  road
+  periods = List.filled_by(avenue.times.size - 1, i => Period.of(avenue, ways, i))
+  Road { ways, cell_count, periods }
+}
+
+pub spec fn is_period_of(avenue: Avenue, n: Int, period: Period) -> Bool {
+  avenue.times.get(n) == period.start
+    and avenue.times.get(n + 1) == period.end
+    and period.arrivals.sum() == avenue.total_hourly(n)
+    and every i, rate in period.arrivals { rate == avenue.hourly(i / 4, Heading.all[i % 4], n) }
+}
+
+fn Period.of(avenue: Avenue, ways: [Way], n: Size) -> Period {
+  proved require ways.size == 4 * avenue.intersections.size
+  proved require every i, way in ways { way.is_placed(avenue, i / 4, Heading.all[i % 4]) }
+  claim is_period_of(avenue, n, result) and only_feeds_entrances(result.arrivals, ways)
+
+  arrivals: List<PerHour> = ways.map(way => {
+    if way.is_entrance { avenue.approach(way.intersection, way.heading).arrivals[n] } else { 0 }
+  })
+
+  Period { start: avenue.times[n], end: avenue.times[n + 1], arrivals }
 }
 
 pub fn Road.start(self) -> TimeOfDay { @periods[0].start }
@@ -128,13 +220,52 @@ pub fn Road.arrivals_at(self, way: Size, second: Int) -> PerHour {
 // Leaves out the arrivals before one time and after another.
 pub fn Road.narrow(edit self, start: TimeOfDay, end: TimeOfDay) {
   require @start() <= start < end <= @end()
+  claim @start() == start and @end() == end
+  claim total_arrivals(@periods) == arrivals_between(old @periods, start, end)
 
-  @periods.retain(period => period.start < end and start < period.end)
-  @periods[0].start = start
-  @periods[@periods.size - 1].end = end
+  var kept = List<Period>()
+  for i, period in @periods {
+    spec reached = if i == 0 { @start() } else { @periods[i - 1].end }
+
+    invariant if reached <= start {
+      kept.size == 0
+    } else {
+      kept.size > 0 and kept[0].start == start and kept[kept.size - 1].end == min(reached, end)
+    }
+
+    invariant is_unbroken(kept)
+    invariant every each in kept { only_feeds_entrances(each.arrivals, @ways) }
+    invariant total_arrivals(kept) == arrivals_between(@periods[..i], start, end)
+
+    if period.start < end and start < period.end {
+      kept.push(Period { ..period, start: max(period.start, start), end: min(period.end, end) })
+    }
+  }
+
+  @periods = kept
 }
 
-fn Road.add_way(edit self, avenue: Avenue, intersection: Size, heading: Heading) {
+spec fn Way.is_placed(self, avenue: Avenue, intersection: Int, heading: Heading) -> Bool {
+  count = avenue.intersections.size
+  has_block =
+    heading is :eastbound and intersection > 0 or heading is :westbound and intersection < count - 1
+  @intersection == intersection
+    and @heading == heading
+    and @is_entrance == not has_block
+    and every turn: Turn {
+      if @bays[Int(turn)].leads_to is some(next) {
+        next < 4 * count
+          and next % 4 == Int(heading.after(turn))
+          and next % 4 < 2
+          and next / 4 == intersection + if next % 4 == 0 { 1 } else { -1 }
+      }
+    }
+}
+
+fn Way.of(avenue: Avenue, intersection: Size, heading: Heading, first_cell: Size) -> Way {
+  proved require avenue.blocks.size == avenue.intersections.size - 1
+  claim result.is_placed(avenue, intersection, heading) and result.trunk.first == first_cell
+
   approach = avenue.approach(intersection, heading)
   block = avenue.block_behind(intersection, heading)
   (cell_millimeters, trunk_cells, bay_cells) =
@@ -142,18 +273,19 @@ fn Road.add_way(edit self, avenue: Avenue, intersection: Size, heading: Heading)
   wide = Shape.of(cell_millimeters, approach.lanes, avenue.settings.saturation)
   narrow = Shape.of(cell_millimeters, 1, avenue.settings.saturation)
 
-  trunk = @add_cells(trunk_cells, wide)
-  fork = @add_cells(3, wide).first
+  trunk = Stretch.of(first_cell, trunk_cells, wide)
+  fork = trunk.last + 1
   var bays = [Bay { cells: trunk, is_used: false, leads_to: none }; 3]
   for turn in Turn.all {
+    first = fork + 3 + Int(turn) * bay_cells
     bays[Int(turn)] = Bay {
-      cells: @add_cells(bay_cells, if turn is :through { wide } else { narrow }),
+      cells: Stretch.of(first, bay_cells, if turn is :through { wide } else { narrow }),
       is_used: approach.share(turn) > 0,
       leads_to: next_way(avenue.intersections.size, intersection, heading.after(turn)),
     }
   }
 
-  @ways.push(Way {
+  Way {
     intersection,
     heading,
     is_entrance: block is none,
@@ -164,7 +296,7 @@ fn Road.add_way(edit self, avenue: Avenue, intersection: Size, heading: Heading)
     bays,
     left_share: share(approach.share(:left), 100),
     right_share: share(approach.share(:right), 100 - approach.share(:left)),
-  })
+  }
 }
 
 // Returns the length of a cell in millimeters, and how many the trunk and each bay have. A block's
@@ -178,12 +310,6 @@ fn cut(block_meters: Int?, bay_meters: Int, speed: Int) -> (Int, Int, Int) {
   millimeters = meters * 1000 / cells
   bay_cells = rounded_ratio(bay_meters * 1000, millimeters).clamp(1, cells - 2)
   (millimeters, cells - 1 - bay_cells, bay_cells)
-}
-
-fn Road.add_cells(edit self, count: Int, shape: Shape) -> Stretch {
-  first = @cell_count
-  @cell_count += count
-  Stretch { first, last: @cell_count - 1, shape }
 }
 
 fn next_way(intersections: Size, from: Size, heading: Heading) -> Size? {
