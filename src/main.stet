@@ -18,6 +18,27 @@ claim before report.timings(shown, plan) {
   reader.read_avenue returned shown and traffic.run(plan: plan) returned _
 }
 
+// All that the file says arrives in the report's times is waiting, is on the road or has left. And
+// the delay has each second that any of it spent waiting to enter.
+claim before report.summary(road, outcome, _, _) {
+  any reader.read_avenue(_) returned described {
+    outcome.arrived == described.arrivals_between(road.start(), road.end())
+      and outcome.arrived == outcome.waiting.sum() + outcome.cells.sum() + outcome.departed
+  }
+}
+
+claim before report.summary(road, outcome, _, _) {
+  outcome.waited.size == road.end() - road.start()
+    and outcome.delay() == outcome.waited.sum() + outcome.delay_on_road.sum()
+}
+
+// No edit can skip the check that the printed delay is the one that the winner was chosen for.
+claim before report.summary(_, outcome, _, _) {
+  any Search.best_plan(search) returned plan {
+    search.best().delay == outcome.delay() and traffic.run(plan: plan) returned outcome
+  }
+}
+
 // Finds the signal timings that delay an avenue's traffic the least.
 data Options {
   file: cli.FileOrDash,  // the avenue's description, or - for standard input

@@ -4,7 +4,7 @@
 import ./avenue { PerHour }
 import ./compass { Turn }
 import ./plan { Plan }
-import ./road { Bay, Road, Shape, Share, Stretch, Way, whole_share }
+import ./road { Bay, Road, Shape, Share, Stretch, Way, total_arrivals, whole_share }
 
 pub type Traffic {
   pub readonly cells: List<Size>,
@@ -16,12 +16,19 @@ pub type Traffic {
   pub readonly served: List<Size>,   // What has crossed the stop line.
   pub readonly delay_outside: List<Size>,
   pub readonly delay_on_road: List<Size>,
+
+  // For each second so far, all that was waiting to enter as it ended.
+  pub readonly waited: ProofOnly<List<Int>>,
 }
   // Vehicles never appear or vanish.
   claim @waiting.sum() + @cells.sum() + @departed == @arrived
 
+  // Each second of waiting to enter counts toward the delay, once.
+  claim every method { @waited == old @waited + [@waiting.sum()] }
+  claim @delay_outside.sum() == @waited.sum()
+
 pub fn Traffic.empty(road: Road) -> Traffic {
-  claim result.arrived == 0
+  claim result.arrived == 0 and result.waited.size == 0
 
   zeros: List<Size> = List.filled(road.ways.size, 0)
   Traffic {
@@ -32,6 +39,7 @@ pub fn Traffic.empty(road: Road) -> Traffic {
     served: zeros,
     delay_outside: zeros,
     delay_on_road: zeros,
+    waited: proof_only([]),
   }
 }
 
@@ -43,9 +51,19 @@ pub fn Traffic.delay(self) -> Int {
 
 // Runs every period, starting from an empty road. After each second, `watch` gets its number.
 pub fn run(road: Road, plan: Plan, watch: fn(Size, Traffic)) -> Traffic {
+  claim result.arrived == total_arrivals(road.periods)
+  claim result.waited.size == road.end() - road.start()
+
   var traffic = Traffic.empty(road)
-  for period in road.periods {
+  for n, period in road.periods {
+    invariant traffic.arrived == total_arrivals(road.periods[..n])
+    invariant traffic.waited.size == if n == 0 { 0 } else { road.periods[n - 1].end - road.start() }
+
     for time in period.start..period.end {
+      invariant traffic.arrived
+        == total_arrivals(road.periods[..n]) + (time - period.start) * period.arrivals.sum()
+      invariant traffic.waited.size == time - road.start()
+
       second = time - road.start()
       traffic.step(road, plan, second, period.arrivals)
       watch(second, traffic)
@@ -61,6 +79,7 @@ type Move { from: Size, to: Size?, amount: Size }
 // Every move is decided from how the cells stood as the second began.
 fn Traffic.step(edit self, road: Road, plan: Plan, second: Size, arrivals: [PerHour]) {
   require arrivals.size == @waiting.size, road.ways.size == @waiting.size
+  proved require second == @waited.size
   claim @arrived == old @arrived + arrivals.sum()
 
   // Whatever is left waiting to enter adds this second to the delay.
@@ -96,6 +115,8 @@ fn Traffic.step(edit self, road: Road, plan: Plan, second: Size, arrivals: [PerH
       - moves.sum(move => move.amount)
     @departed += apply(edit @cells, moves)
   }
+
+  @waited = proof_only(@waited + [@waiting.sum()])
 }
 
 // Returns how much left the avenue.
