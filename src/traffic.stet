@@ -3,6 +3,7 @@
 // All amounts are in parts of a vehicle, and delays are in parts times seconds.
 import ./avenue { PerHour }
 import ./compass { Turn }
+import ./flow { Scene, only_if }
 import ./plan { Plan }
 import ./road { Bay, Road, Shape, Share, Stretch, Way, total_arrivals, whole_share }
 
@@ -76,6 +77,13 @@ pub fn run(road: Road, plan: Plan, watch: fn(Size, Traffic)) -> Traffic {
 // If it goes to no cell, it leaves the avenue.
 type Move { from: Size, to: Size?, amount: Size }
 
+spec fn gain(moves: [Move], cell: Int) -> Int {
+  moves.sum(move => {
+    only_if(move.to is some(to) and to == cell, move.amount)
+      - only_if(move.from == cell, move.amount)
+  })
+}
+
 // Every move is decided from how the cells stood as the second began.
 fn Traffic.step(edit self, road: Road, plan: Plan, second: Size, arrivals: [PerHour]) {
   require arrivals.size == @waiting.size, road.ways.size == @waiting.size
@@ -100,15 +108,7 @@ fn Traffic.step(edit self, road: Road, plan: Plan, second: Size, arrivals: [PerH
 
     moves.clear()
     add_moves(edit moves, before, way)
-    for turn in Turn.all {
-      if not plan.timings[way.intersection].is_green(:vehicles(way.heading, turn), second) {
-        continue
-      }
-
-      crossing = cross_stop_line(before, road, way.bays[Int(turn)])
-      @served[i] += crossing.amount
-      moves.push(crossing)
-    }
+    @served[i] += add_crossings(edit moves, before, road, way, plan, second)
 
     // Traffic is delayed by each second in which it doesn't move.
     @delay_on_road[i] += before[way.trunk.first..=way.last_cell()].sum()
@@ -122,9 +122,14 @@ fn Traffic.step(edit self, road: Road, plan: Plan, second: Size, arrivals: [PerH
 // Returns how much left the avenue.
 fn apply(edit cells: [Size], moves: [Move]) -> Size {
   claim cells.sum() + result == (old cells).sum()
+  claim every cell in 0..cells.size { cells[cell] == (old cells)[cell] + gain(moves, cell) }
 
   var departed: Size = 0
-  for move in moves {
+  for done, move in moves {
+    invariant every cell in 0..cells.size {
+      cells[cell] == (old cells)[cell] + gain(moves[..done], cell)
+    }
+
     cells[move.from] -= move.amount
     if move.to is some(to) { cells[to] += move.amount } else { departed += move.amount }
   }
@@ -134,24 +139,87 @@ fn apply(edit cells: [Size], moves: [Move]) -> Size {
 
 // Adds the moves that don't depend on a light.
 fn add_moves(edit moves: List<Move>, cells: [Size], way: Way) {
+  claim every cell: Size {
+    gain(moves, cell) == gain(old moves, cell) + flow.gain_within(cells, way, cell)
+  }
+
   add_moves_along(edit moves, cells, way.trunk)
+  add_moves_into_fork(edit moves, cells, way)
+  for turn in Turn.all { add_moves_in_bay(edit moves, cells, way, turn) }
+}
+
+fn add_moves_into_fork(edit moves: List<Move>, cells: [Size], way: Way) {
+  claim every cell: Size {
+    gain(moves, cell) == gain(old moves, cell) + flow.gain_at_fork(cells, way, cell)
+  }
 
   in_fork = cells[way.fork..way.fork + 3].sum()
   forking = min(cells[way.trunk.last], room(way.trunk.shape, in_fork))
+  prove forking == flow.forking(cells, way)
   for turn, amount in split(forking, way.left_share, way.right_share) {
     moves.push(Move { from: way.trunk.last, to: way.fork + turn, amount })
   }
+}
 
-  for turn, bay in way.bays {
-    moves.push(move_into(bay.cells.first, bay.cells.shape, way.fork + turn, cells))
-    add_moves_along(edit moves, cells, bay.cells)
+fn add_moves_in_bay(edit moves: List<Move>, cells: [Size], way: Way, turn: Turn) {
+  claim every cell: Size {
+    gain(moves, cell) == gain(old moves, cell) + flow.gain_in_bay(cells, way, turn, cell)
   }
+
+  bay = way.bays[Int(turn)].cells
+  moves.push(move_into(bay.first, bay.shape, way.fork + Int(turn), cells))
+  add_moves_along(edit moves, cells, bay)
 }
 
 fn add_moves_along(edit moves: List<Move>, cells: [Size], stretch: Stretch) {
+  claim every cell: Size {
+    gain(moves, cell) == gain(old moves, cell) + flow.gain_along(cells, stretch, cell)
+  }
+
   for from in stretch.first..stretch.last {
+    invariant every cell: Size {
+      gain(moves, cell)
+        == gain(old moves, cell) + flow.gain_along(cells, Stretch { ..stretch, last: from }, cell)
+    }
+
     moves.push(move_into(from + 1, stretch.shape, from, cells))
   }
+}
+
+// Adds the moves over an approach's stop lines, and returns their total.
+fn add_crossings(
+  edit moves: List<Move>,
+  cells: [Size],
+  road: Road,
+  way: Way,
+  plan: Plan,
+  second: Size,
+) -> Size {
+  spec scene = Scene { road, plan, second, cells }
+  claim result == scene.total_crossing(way)
+  claim every cell: Size {
+    gain(moves, cell)
+      == gain(old moves, cell) + Turn.all.sum(turn => scene.gain_by_crossing(way, turn, cell))
+  }
+
+  var total: Size = 0
+  for done, turn in Turn.all {
+    invariant total == Turn.all[..done].sum(each => scene.crossing(way, each))
+    invariant every cell: Size {
+      gain(moves, cell)
+        == gain(old moves, cell)
+          + Turn.all[..done].sum(each => scene.gain_by_crossing(way, each, cell))
+    }
+
+    if plan.timings[way.intersection].is_green(:vehicles(way.heading, turn), second) {
+      crossing = cross_stop_line(cells, road, way.bays[Int(turn)])
+      prove crossing.amount == scene.crossing(way, turn)
+      total += crossing.amount
+      moves.push(crossing)
+    }
+  }
+
+  total
 }
 
 fn move_into(to: Size, shape: Shape, from: Size, cells: [Size]) -> Move {
@@ -171,6 +239,7 @@ fn cross_stop_line(cells: [Size], road: Road, bay: Bay) -> Move {
 fn room(shape: Shape, held: Size) -> Size {
   require held <= shape.holds
   claim held + result <= shape.holds and result <= shape.passes
+  claim result == flow.space(shape, held)
 
   min(((shape.holds - held) * shape.wave) >> 16, shape.passes)
 }
