@@ -3,6 +3,9 @@
 import ./compass { Turn }
 import ./plan { Plan }
 import ./road { Road, Shape, Stretch, Way, whole_share }
+import ./timing
+
+part proofs/flow
 
 // How much may enter a cell in one second.
 pub spec fn space(shape: Shape, held: Int) -> Int {
@@ -128,6 +131,8 @@ pub spec fn Scene.gain_by_crossing(self, way: Way, turn: Turn, cell: Int) -> Int
 
 // From all that an approach's traffic does.
 pub spec fn Scene.gain(self, way: Way, cell: Int) -> Int {
+  opaque
+
   gain_within(@cells, way, cell)
     + @gain_by_crossing(way, :left, cell)
     + @gain_by_crossing(way, :through, cell)
@@ -138,4 +143,35 @@ pub spec fn Scene.leads_to(self, way: Way, turn: Turn, cell: Int) -> Bool {
   way.bays[Int(turn)].leads_to is some(next)
     and next < @road.ways.size
     and @road.ways[next].trunk.first == cell
+}
+
+// Each of an approach's cells has changed by just its gain. The first may also have taken in
+// traffic from outside or from the previous intersection, but no more than it had room for.
+pub spec fn Scene.has_advanced(self, way: Way, after: [Size]) -> Bool {
+  every cell in way.trunk.first..=way.last_cell() {
+    joined = held(after, cell) - held(@cells, cell) - @gain(way, cell)
+    0 <= joined <= only_if(cell == way.trunk.first, @space_at_start(way))
+  }
+}
+
+// The light is red, or the first cell of the block beyond it has no room. Room is rounded down, so
+// that happens just short of what the cell holds.
+pub spec fn Scene.is_stopped(self, way: Way, turn: Turn) -> Bool {
+  if not @is_green(way, turn) { return true }
+  way.bays[Int(turn)].leads_to is some(next)
+    and @road.ways.get(next) is some(block)
+    and @space_at_start(block) == 0
+}
+
+// None of an approach's cells holds more than it does in a jam.
+pub spec fn fits(cells: [Size], way: Way) -> Bool {
+  opaque
+
+  stretch_fits(cells, way.trunk)
+    and in_fork(cells, way) <= way.trunk.shape.holds
+    and every bay in way.bays { stretch_fits(cells, bay.cells) }
+}
+
+spec fn stretch_fits(cells: [Size], stretch: Stretch) -> Bool {
+  every cell in stretch.first..=stretch.last { held(cells, cell) <= stretch.shape.holds }
 }

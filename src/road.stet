@@ -105,7 +105,7 @@ spec fn is_unbroken(periods: [Period]) -> Bool {
     and every i in 1..periods.size { periods[i].start == periods[i - 1].end }
 }
 
-spec fn only_feeds_entrances(arrivals: [PerHour], ways: [Way]) -> Bool {
+pub spec fn only_feeds_entrances(arrivals: [PerHour], ways: [Way]) -> Bool {
   arrivals.size == ways.size and every i, way in ways { way.is_entrance or arrivals[i] == 0 }
 }
 
@@ -139,10 +139,13 @@ pub type Road {
     every i in 0..later { @ways[i].last_cell() < @ways[later].trunk.first }
   }
 
+  // A turn leads to the block that it drives into, and only leaves the avenue if there's none.
   claim every way in @ways {
     every turn: Turn {
       if way.bays[Int(turn)].leads_to is some(next) {
         next < @ways.size and way.turns_into(turn, @ways[next])
+      } else {
+        every other in @ways { not way.turns_into(turn, other) }
       }
     }
   }
@@ -258,6 +261,9 @@ spec fn Way.is_placed(self, avenue: Avenue, intersection: Int, heading: Heading)
           and next % 4 == Int(heading.after(turn))
           and next % 4 < 2
           and next / 4 == intersection + if next % 4 == 0 { 1 } else { -1 }
+      } else {
+        (heading.after(turn) is not :eastbound or intersection == count - 1)
+          and (heading.after(turn) is not :westbound or intersection == 0)
       }
     }
 }

@@ -5,7 +5,9 @@ import ./avenue { PerHour }
 import ./compass { Turn }
 import ./flow { Scene, only_if }
 import ./plan { Plan }
-import ./road { Bay, Road, Shape, Share, Stretch, Way, total_arrivals, whole_share }
+import ./road {
+  Bay, Road, Shape, Share, Stretch, Way, only_feeds_entrances, total_arrivals, whole_share,
+}
 
 pub type Traffic {
   pub readonly cells: List<Size>,
@@ -28,7 +30,17 @@ pub type Traffic {
   claim every method { @waited == old @waited + [@waiting.sum()] }
   claim @delay_outside.sum() == @waited.sum()
 
+// No cell is overfull, and traffic only waits to enter at the entrances.
+pub spec fn Traffic.fits(self, road: Road) -> Bool {
+  @cells.size == road.cell_count
+    and @waiting.size == road.ways.size
+    and @served.size == road.ways.size
+    and (every i, way in road.ways { way.is_entrance or @waiting[i] == 0 })
+    and every way in road.ways { flow.fits(@cells, way) }
+}
+
 pub fn Traffic.empty(road: Road) -> Traffic {
+  claim result.fits(road)
   claim result.arrived == 0 and result.waited.size == 0
 
   zeros: List<Size> = List.filled(road.ways.size, 0)
@@ -52,15 +64,18 @@ pub fn Traffic.delay(self) -> Int {
 
 // Runs every period, starting from an empty road. After each second, `watch` gets its number.
 pub fn run(road: Road, plan: Plan, watch: fn(Size, Traffic)) -> Traffic {
+  claim result.fits(road)
   claim result.arrived == total_arrivals(road.periods)
   claim result.waited.size == road.end() - road.start()
 
   var traffic = Traffic.empty(road)
   for n, period in road.periods {
+    invariant traffic.fits(road)
     invariant traffic.arrived == total_arrivals(road.periods[..n])
     invariant traffic.waited.size == if n == 0 { 0 } else { road.periods[n - 1].end - road.start() }
 
     for time in period.start..period.end {
+      invariant traffic.fits(road)
       invariant traffic.arrived
         == total_arrivals(road.periods[..n]) + (time - period.start) * period.arrivals.sum()
       invariant traffic.waited.size == time - road.start()
@@ -87,18 +102,43 @@ spec fn gain(moves: [Move], cell: Int) -> Int {
 // Every move is decided from how the cells stood as the second began.
 fn Traffic.step(edit self, road: Road, plan: Plan, second: Size, arrivals: [PerHour]) {
   require arrivals.size == @waiting.size, road.ways.size == @waiting.size
-  proved require second == @waited.size
+  proved require second == @waited.size and @fits(road)
+  proved require only_feeds_entrances(arrivals, road.ways)
   claim @arrived == old @arrived + arrivals.sum()
 
   // Whatever is left waiting to enter adds this second to the delay.
   claim @delay_outside.sum() == old @delay_outside.sum() + @waiting.sum()
+
+  // Traffic moves just as flow.stet says, and no cell is overfilled.
+  spec scene = Scene { road, plan, second, cells: old @cells }
+  claim every way in road.ways { scene.has_advanced(way, @cells) }
+  claim @fits(road)
+
+  // Nothing crosses a stop line on red, or into a block that's full.
+  claim every i, way in road.ways { @served[i] == (old @served)[i] + scene.total_crossing(way) }
+  claim every way in road.ways {
+    every turn: Turn {
+      last = way.bays[Int(turn)].cells.last
+      if scene.is_stopped(way, turn) {
+        scene.crossing(way, turn) == 0 and @cells[last] >= (old @cells)[last]
+      }
+    }
+  } by {
+    flow.stop_line_holds(scene, way, turn, @cells)
+  }
 
   before = copy @cells
   var moves = List<Move>()
   for i, way in road.ways {
     invariant @arrived == old @arrived + arrivals[..i].sum()
     invariant @delay_outside.sum() == old @delay_outside.sum() + @waiting[..i].sum()
+    invariant scene.is_done_up_to(i, @cells)
+    invariant every n, each in road.ways { each.is_entrance or @waiting[n] == 0 }
+    invariant every n, each in road.ways {
+      @served[n] == (old @served)[n] + only_if(n < i, scene.total_crossing(each))
+    }
 
+    spec so_far = @cells
     @arrived += arrivals[i]
     @waiting[i] += arrivals[i]
     entering = min(@waiting[i], room(way.trunk.shape, before[way.trunk.first]))
@@ -114,6 +154,12 @@ fn Traffic.step(edit self, road: Road, plan: Plan, second: Size, arrivals: [PerH
     @delay_on_road[i] += before[way.trunk.first..=way.last_cell()].sum()
       - moves.sum(move => move.amount)
     @departed += apply(edit @cells, moves)
+    proof flow.one_more_is_done(scene, i, entering, so_far, @cells)
+  }
+
+  prove every way in road.ways { scene.has_advanced(way, @cells) }
+  prove every way in road.ways { flow.fits(@cells, way) } by {
+    flow.way_still_fits(scene, way, @cells)
   }
 
   @waited = proof_only(@waited + [@waiting.sum()])

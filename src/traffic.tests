@@ -42,6 +42,15 @@ test "a full block holds up the intersection behind it" {
   expect served[1] >= 190
 }
 
+test "a green light passes nothing once the block beyond it is full" {
+  avenue = samples.straight_pair(30, 1800, "0:02")
+  plan = samples.simple_plan(avenue, 180, [(0, 160), (150, 14)])
+  var served = List<Int>()
+  traffic = run(Road.of(avenue), plan, (_, now) => served.push(now.served[0]))
+  expect plan.timings[0].is_green(:vehicles(:eastbound, :through), 119)
+  expect served[60] > 0 and served[119] == served[60] and traffic.waiting[0] > 0
+}
+
 test "traffic that can't enter is delayed for as long as it waits" {
   avenue = samples.straight_pair(200, 3600, "0:05")
   var waited = 0
