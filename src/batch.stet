@@ -55,6 +55,11 @@ pub fn delays(road: Road, schedule: Schedule) -> List<Int> {
   }
 
   List.filled_by(schedule.lanes, lane => {
+    // Only the winner is run again, so this is what would notice a number that wrapped in a loser.
+    if batch.remaining(lane) + batch.departures.amount[lane] != arrived {
+      panic("vehicles appeared or vanished in a SIMD lane")
+    }
+
     seconds_since_arrival - batch.departures.seconds_gone[lane] - batch.seconds_moving(road, lane)
   })
 }
@@ -196,6 +201,14 @@ fn Batch.stop_counting(edit self, road: Road) {
   }
 
   for edit turns in @turns { turns.stop_counting(edit @rows, @history, @phase, @now) }
+}
+
+// All of this lane's traffic that hasn't left.
+fn Batch.remaining(self, lane: Size) -> Int {
+  @entrances.sum(entrance => entrance.remaining(@rows, lane))
+    + @links.sum(link => link.remaining(@tape, lane))
+    + @through_bays.sum(bay => bay.remaining(@rows, lane))
+    + @turns.sum(turns => turns.remaining(@rows, lane))
 }
 
 // Traffic has spent one second moving for each cell that it has entered.

@@ -143,6 +143,11 @@ pub fn Bay.cells_to_go(self, rows: [Row], lane: Size) -> Int {
   total
 }
 
+// What's in this lane's cells, with its part of the fork.
+pub fn Bay.remaining(self, rows: [Row], lane: Size) -> Int {
+  @cells(rows).sum(row => Int(row[lane]))
+}
+
 pub fn Bay.can_be_counted(self) -> Bool { @limits is not none }
 
 // Whether the cells are sure to take in all that comes in the next span, in every lane.
@@ -193,11 +198,12 @@ pub inline fn Bay.catch_up(
     is_whole = seconds >= seconds_counted
     var cells = if is_whole { copy @cells(rows) } else { List.filled(@seconds_to_cross(), zeros) }
     @replay(edit cells, phase, min(seconds, seconds_counted), joined)
-    if is_whole or contents(cells) == expected {
+    if contents(cells) == expected {
       rows[Int(@at) + 1..][..cells.size].copy_from(cells)
       return
     }
 
+    if is_whole { panic("a bay's count and its cells disagree") }
     seconds *= 3
   }
 }

@@ -275,3 +275,8 @@ pub fn Entrance.seconds_moving(self, road: Road, rows: [Row], lane: Size) -> Int
   forked = arrived - @waiting[lane] - in_trunk
   forked * road.ways[@way].length() + in_trunk - @bays.sum(bay => bay.cells_to_go(rows, lane))
 }
+
+// What's waiting to enter in this lane, or is in its cells.
+pub fn Entrance.remaining(self, rows: [Row], lane: Size) -> Int {
+  Int(@waiting[lane]) + rows[@row(trunk_row)][lane] + @bays.sum(bay => bay.remaining(rows, lane))
+}

@@ -144,6 +144,11 @@ pub fn Link.seconds_moving(self, tape: [Row], lane: Size) -> Int {
   total
 }
 
+// What's in this lane's trunk.
+pub fn Link.remaining(self, tape: [Row], lane: Size) -> Int {
+  tape[@front..@entry.at].sum(row => Int(row[lane]))
+}
+
 // Some cells of a trunk, behind the one that starts a span at `ahead`.
 pub type Group { ahead: u32, shape: Shape }
 

@@ -75,7 +75,7 @@ pub fn Layout.gate_after(self, way: Way, turn: Turn) -> Gate {
 
 // What has left the avenue.
 pub type Departures {
-  amount: TotalRow = [0; width],
+  pub readonly amount: TotalRow = [0; width],
   pub readonly seconds_gone: TotalRow = [0; width],  // For all of it, how long ago that was.
 }
 

@@ -266,3 +266,7 @@ pub fn Turns.total_forked(self, history: History, lane: Size) -> Int {
 pub fn Turns.cells_to_go(self, rows: [Row], lane: Size) -> Int {
   @bays.sum(turn => turn.bay.cells_to_go(rows, lane))
 }
+
+pub fn Turns.remaining(self, rows: [Row], lane: Size) -> Int {
+  @bays.sum(turn => turn.bay.remaining(rows, lane))
+}
