@@ -1,5 +1,9 @@
+import random
+import ./reader
 import ./samples
 import ./traffic
+
+const harbor: [u8] = embed "../examples/harbor.txt"
 
 test "plans keep their order across batches, and a batch needn't be full" {
   avenue = samples.straight_pair(100, 900, "0:02")
@@ -10,4 +14,14 @@ test "plans keep their order across batches, and a batch needn't be full" {
   expect found == plans.map(plan => traffic.run(trials.road, plan, (_, _) => {}).delay())
   expect Set.of(found).size > width
   expect trials.delays([]).is_empty()
+}
+
+test "each plan of a full batch gets its own delay at the height of a real peak" {
+  set_time_limit(120s)
+  avenue = reader.read_avenue(harbor.utf8_lossy())
+  var road = Road.of(avenue), rng = random.new(1)
+  road.narrow(7 * 3600 + 50 * 60, 8 * 3600 + 10 * 60)
+  plans = samples.similar_plans(edit rng, avenue, width)
+  expect Trials.new(avenue, road).delays(plans.map(plan => plan.pack()))
+    == plans.map(plan => traffic.run(road, plan, (_, _) => {}).delay())
 }
