@@ -6,9 +6,10 @@
 // room is only *counted*: its queue is one row, and its cells are left as they were. They catch up
 // before the bay could turn anything away.
 import ./compass { Turn }
+import ./lane { BayLane, is_in_bounds, lane_of, stays_in_bounds }
 import ./lights { Light, Phase, Schedule, Second, Span, bit_of, if_green, max_span }
 import ./road { Shape, Way }
-import ./rows { Row, any_over, lower, minus, plus, room, room_within, same, zeros }
+import ./rows { Lane, Row, any_over, lower, minus, plus, room, room_within, same, zeros }
 import ./tape { Gate, Layout }
 
 // A bay's rows are in a list that the whole batch shares, so that each second reads it in order.
@@ -108,6 +109,10 @@ pub inline fn advance_bay(
   stuck
 }
 
+pub spec fn bay_lane(cells: [Row], shape: Shape, joining: Row, allowed: Row, k: Lane) -> BayLane {
+  BayLane { shape, cells: lane_of(cells, k), joining: joining[k], allowed: allowed[k] }
+}
+
 // Returns what couldn't leave the fork, and what crossed the stop line. If the bay is as wide as
 // the trunk, its part of the fork is just one more cell of the stretch.
 inline fn advance_cells(
@@ -119,12 +124,47 @@ inline fn advance_cells(
 ) -> (Row, Row) {
   require cells.size >= 2
 
+  // A lane that's in bounds moves exactly as in the plain run, so nothing wraps, and it stays in
+  // bounds.
+  claim every k: Lane {
+    bay = bay_lane(old cells, shape, joining, allowed, k)
+    if bay.can_advance(is_narrower) {
+      bay.becomes(lane_of(cells, k))
+        and result.0[k] == bay.cells[0] - bay.leaving(0)
+        and result.1[k] == bay.crossing()
+    }
+  }
+
+  claim every k: Lane {
+    if bay_lane(old cells, shape, joining, allowed, k).can_advance(is_narrower) {
+      is_in_bounds(shape, lane_of(cells, k), is_narrower)
+    }
+  } by {
+    stays_in_bounds(bay_lane(old cells, shape, joining, allowed, k), lane_of(cells, k), is_narrower)
+  }
+
   var here = cells[1]
   var coming =
     lower(cells[0], if is_narrower { room(shape, here) } else { room_within(shape, here) })
   stuck = minus(cells[0], coming)
   cells[0] = plus(stuck, joining)
   for i in 2..cells.size {
+    invariant here == (old cells)[i - 1]
+    invariant every n in i - 1..cells.size { cells[n] == (old cells)[n] }
+    invariant every k: Lane {
+      bay = bay_lane(old cells, shape, joining, allowed, k)
+      if bay.can_advance(is_narrower) { coming[k] == bay.leaving(i - 2) }
+    }
+
+    invariant every k: Lane {
+      bay = bay_lane(old cells, shape, joining, allowed, k)
+      if bay.can_advance(is_narrower) {
+        every n in 0..i - 1 {
+          cells[n][k] == bay.cells[n] + bay.leaving(n - 1) - bay.leaving(n)
+        }
+      }
+    }
+
     next = cells[i]
     going = lower(here, room_within(shape, next))
     cells[i - 1] = plus(minus(here, going), coming)
