@@ -19,6 +19,14 @@ pub spec fn loose_space(shape: Shape, held: Int) -> Int {
   max(shape.holds - held, 0) * shape.wave / 65_536
 }
 
+// Nothing is held back behind a cell that has at most a second's full flow.
+pub proof fn has_full_space(shape: Shape, held: Int) {
+  require shape.keeps_full_flow(), held <= shape.passes
+
+  about loose_space(shape, held)
+  claim space(shape, held) == shape.passes
+}
+
 // Whether the move between two cells keeps to `passes` by itself, so that a batch needn't limit it.
 pub spec fn is_paced(shape: Shape, behind: Int, ahead: Int) -> Bool {
   behind <= shape.passes or loose_space(shape, ahead) <= shape.passes

@@ -11,11 +11,13 @@
 // Nothing is held back behind a cell that has at most a second's full flow. So a trunk is only
 // worked on as far back as its longest queue in any lane, in groups of cells.
 import ./bays { Bay, Tick, advance_bay, rows_in_bay, with_length }
+import ./flow { moving, only_if }
+import ./lane { is_paced }
 import ./lights { Second, Span, max_span }
 import ./road { Shape, Way }
 import ./rows {
-  Row, any_over, excess, fraction_of, higher, lower, minus, plus, room, room_within, same, scaled,
-  zeros,
+  Lane, Row, any_over, excess, fraction_of, higher, lower, minus, plus, room, room_within, same,
+  scaled, width, zeros,
 }
 import ./tape { Gate, group_size }
 
@@ -74,6 +76,10 @@ inline fn Link.extend(edit self, edit groups: List<Group>) {
 
 // Stops working on the last group, if no queue is in it or just ahead of it.
 inline fn Link.retract(edit self, tape: [Row], edit groups: List<Group>) {
+  claim @reach == old @reach
+    or @reach + group_size == old @reach
+      and every k: Lane { Group { ahead: @reach, shape: @shape }.flows_freely(tape, k) }
+
   if @reach == @front or not @shape.keeps_full_flow() { return }
   ahead = @reach - group_size
   cells = tape[ahead..=@reach]
@@ -115,6 +121,12 @@ pub inline fn Link.follow_queue(
   second: Second,
   edit groups: List<Group>,
 ) -> Bool {
+  // A queue in any one lane is enough.
+  claim if any k in 0..width { tape[old @watched + second][k] > @shape.passes } {
+    groups == old groups + [Group { ahead: old @reach, shape: @shape }]
+      and @reach == old @reach + group_size
+  }
+
   if not any_over(tape[Int(@watched) + second], same(@shape.passes)) { return false }
   @extend(edit groups)
   @is_all_worked_on()
@@ -152,8 +164,52 @@ pub fn Link.remaining(self, tape: [Row], lane: Size) -> Int {
 // Some cells of a trunk, behind the one that starts a span at `ahead`.
 pub type Group { ahead: u32, shape: Shape }
 
+// Cell 0 is the one that's ahead of the group, and the others count back from there.
+spec fn Group.held(self, tape: [Row], k: Lane, cell: Int) -> Int {
+  row = tape.get(@ahead + cell) else return 0
+  row[k]
+}
+
+spec fn Group.is_in_bounds(self, tape: [Row], k: Lane) -> Bool {
+  every cell in 1..=group_size {
+    @held(tape, k, cell - 1) <= @shape.holds
+      and is_paced(@shape, @held(tape, k, cell), @held(tape, k, cell - 1))
+  }
+}
+
+spec fn Group.flows_freely(self, tape: [Row], k: Lane) -> Bool {
+  @shape.keeps_full_flow()
+    and every cell in 0..=group_size { @held(tape, k, cell) <= @shape.passes }
+}
+
+// What the plain run would leave behind in one of the group's own cells.
+spec fn Group.staying(self, tape: [Row], k: Lane, cell: Int) -> Int {
+  here = @held(tape, k, cell)
+  only_if(1 <= cell <= group_size, here - moving(@shape, here, @held(tape, k, cell - 1)))
+}
+
 // Holds back what has no room in the next cell. This comes before anything changes the cell ahead.
 pub inline fn Group.hold_back(self, edit tape: [Row], second: Second) {
+  // A lane that's in bounds holds back just what the plain run does. Only the row behind the group
+  // could wrap, since the group doesn't decide what's in it.
+  claim every k: Lane {
+    before = (old tape)[second..]
+    if @is_in_bounds(before, k) {
+      every cell in 0..=group_size + 1 {
+        exact = @held(before, k, cell) - @staying(before, k, cell) + @staying(before, k, cell - 1)
+        @held(tape[second..], k, cell) == exact or cell > group_size and exact > u16.max_value()
+      }
+    }
+  }
+
+  // So it makes no difference whether a group that has no queue is worked on.
+  claim every k: Lane {
+    before = (old tape)[second..]
+    if @flows_freely(before, k) {
+      every cell in 0..=group_size + 1 { @held(tape[second..], k, cell) == @held(before, k, cell) }
+    }
+  }
+
   at = Int(@ahead) + second
   edit cells = tape[at..at + group_size + 2]
   var ahead = cells[0], held = zeros

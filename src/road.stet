@@ -22,13 +22,15 @@ pub const whole_share = 1 << 15
 pub type Share = u16 where it <= whole_share
 
 // What one cell can do, in parts of a vehicle.
-pub data Shape {
-  holds: u16,   // When it's jammed.
-  passes: u16,  // In a second, at most.
+pub type Shape {
+  pub readonly holds: u16,   // When it's jammed.
+  pub readonly passes: u16,  // In a second, at most.
   // How much of its free space can fill in a second, out of 65,536. This is what makes a queue
   // start moving from the front, and not all at once.
-  wave: u16,
+  pub readonly wave: u16,
 }
+  // This is what `keeps_full_flow` promises.
+  claim if @holds > 2 * @passes { (@holds - @passes) * @wave >= 65_536 * @passes }
 
 fn Shape.of(millimeters: Int, lanes: Int, saturation: Int) -> Shape {
   holds = millimeters * lanes * parts_per_vehicle / vehicle_millimeters
