@@ -4,8 +4,10 @@
 // line. That's the same as if traffic drove up at full speed and waited in one heap, because
 // whatever is held back has a second's full flow in every cell ahead of it. So a bay with plenty of
 // room is only *counted*: its queue is one row, and its cells are left as they were. They catch up
-// before the bay could turn anything away.
+// before the bay could turn anything away. counting.stet has the proofs.
 import ./compass { Turn }
+import ./counting { in_bay, is_roomy }
+import ./flow { only_if, space }
 import ./lane { BayLane, is_in_bounds, lane_of, stays_in_bounds }
 import ./lights { Light, Phase, Schedule, Second, Span, bit_of, if_green, max_span }
 import ./road { Shape, Way }
@@ -34,6 +36,15 @@ type Limits {
 }
 
 fn Limits.of(shape: Shape, length: Int, joining: Int) -> Limits? {
+  // This is what the proofs in counting.stet ask for, in each second of a span.
+  claim if result is some(limits) {
+    shape.keeps_full_flow()
+      and limits.joining == joining
+      and joining <= min(limits.each_cell, space(shape, limits.each_cell))
+      and limits.contents + max_span * joining <= min(length * limits.each_cell, u16.max_value())
+      and limits.queue + length * joining <= limits.contents
+  }
+
   if not shape.keeps_full_flow() or joining > shape.passes { return none }
   each_cell = shape.holds - (joining << 16).ceil_div(shape.wave)
   contents = min(length * each_cell, u16.max_value()) - max_span * joining
@@ -192,11 +203,27 @@ pub fn Bay.can_be_counted(self) -> Bool { @limits is not none }
 
 // Whether the cells are sure to take in all that comes in the next span, in every lane.
 pub inline fn Bay.cells_have_room(self, rows: [Row]) -> Bool {
+  claim if result {
+    @limits is some(most) and every k: Lane {
+      own = lane_of(@cells(rows), k)
+      is_roomy(own, most.joining, most.each_cell) and in_bay(own, @length) <= most.contents
+    }
+  }
+
   limits = @limits else return false
   cells = @cells(rows)
   if any_over(cells[0], same(limits.joining)) { return false }
   var held = zeros
   for n in 1..cells.size {
+    invariant every k: Lane {
+      held[k] == in_bay(lane_of(cells, k), n - 1)
+        and held[k] <= min((n - 1) * limits.each_cell, limits.contents)
+    }
+
+    invariant every k: Lane {
+      every done in 0..n { in_bay(lane_of(cells, k), done) <= done * limits.each_cell }
+    }
+
     // What's left of the limit is tested, since the sum might not fit in a u16.
     limit = u16(min(n * limits.each_cell, limits.contents))
     if any_over(cells[n], minus(same(limit), held)) { return false }
@@ -208,6 +235,10 @@ pub inline fn Bay.cells_have_room(self, rows: [Row]) -> Bool {
 
 // The same, while the bay is counted.
 pub inline fn Bay.queue_has_room(self) -> Bool {
+  claim if result {
+    @limits is some(most) and every k: Lane { @queue[k] <= most.queue }
+  }
+
   @limits is some(limits) and not any_over(@queue, same(limits.queue))
 }
 
@@ -280,6 +311,14 @@ inline fn contents(cells: [Row]) -> Row {
 
 // Moves a counted queue on by a second, and returns what crossed the stop line.
 pub inline fn serve(edit queue: Row, reaching: Row, passes: Row, greens: Row, bit: Row) -> Row {
+  claim every k: Lane {
+    total = (old queue)[k] + reaching[k]
+    if total <= u16.max_value() {
+      result[k] == min(total, only_if(greens[k] & bit[k] != 0, passes[k]))
+        and queue[k] == total - result[k]
+    }
+  }
+
   ready = plus(queue, reaching)
   leaving = if_green(lower(ready, passes), greens, bit)
   queue = minus(ready, leaving)
