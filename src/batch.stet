@@ -37,6 +37,7 @@ type Batch {
   full_links: List<Size>,
   busy_turns: List<TurnCells>,
 }
+  claim @phase.is_at(@now)
 
 pub fn delays(road: Road, schedule: Schedule) -> List<Int> {
   var batch = Batch.new(road, schedule)
@@ -170,6 +171,8 @@ inline fn Batch.begin_span(edit self, road: Road, span: Span) {
 
 // Returns how many seconds it ran. It stops early if a counted street is about to be held up.
 inline fn Batch.run_span(edit self, span: Span) -> Span {
+  claim result <= span
+
   for second in 0..span {
     // Each step reads cells that a later one changes, so they have to stay in this order.
     tick = Tick { second, bit: bit_of(second) }
