@@ -97,9 +97,7 @@ fn Batch.new(road: Road, schedule: Schedule) -> Batch {
     turns.push(Turns.new(road.ways[i], u32(link), links[link].fork, schedule, layout, edit rows))
   }
 
-  // A span's full flow has to fit in a u16.
-  most_passing = road.ways.map(way => way.trunk.shape.passes).max() else panic("there are ways")
-  phase = Phase.start(schedule, min(u16.max_value() / most_passing, max_span))
+  phase = Phase.start(schedule, longest_span(road))
   Batch {
     departures: Departures.new(),
     phase,
@@ -118,6 +116,14 @@ fn Batch.new(road: Road, schedule: Schedule) -> Batch {
     full_links: [],
     busy_turns: [],
   }
+}
+
+fn longest_span(road: Road) -> Span {
+  // A span's full flow fits in a u16.
+  claim result > 0 and every way in road.ways { result * way.trunk.shape.passes <= u16.max_value() }
+
+  most_passing = road.ways.map(way => way.trunk.shape.passes).max() else panic("there are ways")
+  min(u16.max_value() / most_passing, max_span)
 }
 
 // A stage ends when a period does, and when the next one's traffic first reaches a stop line.

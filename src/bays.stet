@@ -114,6 +114,12 @@ pub inline fn advance_bay(
   edit tape: [Row],
   tick: Tick,
 ) -> Row {
+  // Nothing crosses on red, and no more than the gate has room for.
+  claim every k: Lane {
+    crossed = tape[gate.slot(tick.second)][k] -% (old tape)[gate.slot(tick.second)][k]
+    crossed <= only_if((old own)[0][k] & tick.bit[k] != 0, (old tape)[gate.room()][k])
+  }
+
   allowed = if_green(lower(same(shape.passes), tape[gate.room()]), own[0], tick.bit)
   (stuck, leaving) = advance_cells(edit own[1..], shape, is_narrower, joining, allowed)
   gate.admit(edit tape, tick.second, leaving)

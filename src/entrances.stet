@@ -6,7 +6,7 @@ import ./bays { Bay, Tick, advance_bay, rows_in_bay, serve, with_length }
 import ./lights { Phase, Schedule, Second, Span, bit_of, if_green, max_span }
 import ./road { Road, Shape, Share }
 import ./rows {
-  Row, WideRow, any_over, lower, minus, plus, room, same, share_of, wide_plus, width, zeros,
+  Lane, Row, WideRow, any_over, lower, minus, plus, room, same, share_of, wide_plus, width, zeros,
 }
 import ./tape { Gate, Layout }
 
@@ -134,8 +134,16 @@ pub inline fn Entrance.begin_span(
   }
 }
 
-// With the arrivals, this is at most a span's full flow, which fits in a u16.
 inline fn Entrance.bring_near(edit self, edit rows: [Row], span: Span) {
+  // Nothing is lost, and there's room in a u16 for the span's arrivals too.
+  claim if span * @cells.wide.passes <= u16.max_value() {
+    every k: Lane {
+      brought = rows[@row(near_row)][k]
+      brought + @waiting[k] == (old @waiting)[k]
+        and brought + span * @cells.arriving <= u16.max_value()
+    }
+  }
+
   most = u32(span * (@cells.wide.passes - @cells.arriving))
   var near = zeros
   for k in 0..width {

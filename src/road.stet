@@ -6,7 +6,7 @@
 //                               [ ][ ][ ]|  left
 //     [ ][ ][ ][ ][ ][ ] [fork] [ ][ ][ ]|  through
 //           trunk               [ ][ ][ ]|  right
-import ./avenue { Avenue, PerHour, TimeOfDay }
+import ./avenue { Avenue, Lanes, PerHour, Saturation, TimeOfDay }
 import ./compass { Heading, Turn }
 import ./traffic
 
@@ -29,10 +29,13 @@ pub type Shape {
   // start moving from the front, and not all at once.
   pub readonly wave: u16,
 }
+  // A batch doubles a second's flow in 16 bits.
+  claim 0 < 2 * @passes <= u16.max_value()
+
   // This is what `keeps_full_flow` promises.
   claim if @holds > 2 * @passes { (@holds - @passes) * @wave >= 65_536 * @passes }
 
-fn Shape.of(millimeters: Int, lanes: Int, saturation: Int) -> Shape {
+fn Shape.of(millimeters: Int, lanes: Lanes, saturation: Saturation) -> Shape {
   holds = millimeters * lanes * parts_per_vehicle / vehicle_millimeters
   passes = lanes * saturation
 

@@ -2,8 +2,10 @@
 //
 // The wrapping operators keep overflow tests out of the vector code. They never wrap, except where
 // a comment says so: a cell never holds more than its Shape's u16, no more is taken from a cell
-// than it holds, and a span is short enough that its full flow fits in a u16.
+// than it holds, and a span is short enough that its full flow fits in a u16. README.md says
+// how much of that is proved.
 import masks
+import ./avenue { PerHour, TimeOfDay }
 import ./flow { space }
 import ./lane { loose_space }
 import ./road { Shape, Share, whole_share }
@@ -14,6 +16,11 @@ pub type Lane = Int where 0 <= it < width
 pub type Row = [u16; width]
 pub type WideRow = [u32; width]
 pub type TotalRow = [Int; width]
+
+// A WideRow can add up a whole day's arrivals at one entrance, or its flow through one cell.
+pub proof fn a_day_fits(seconds: TimeOfDay, arriving: PerHour, shape: Shape) {
+  claim seconds * max(arriving, shape.passes) <= u32.max_value()
+}
 
 pub const zeros: Row = [0; width]
 

@@ -5,7 +5,7 @@
 import ./compass { Turn }
 import ./lights { Second, Span, max_span }
 import ./road { Road, Way }
-import ./rows { Row, TotalRow, WideRow, plus, same, wide_plus, width, zeros }
+import ./rows { Lane, Row, TotalRow, WideRow, plus, same, wide_plus, width, zeros }
 
 // A trunk's cells are worked on this many at a time, so a gate has spare rows for the overhang.
 pub const group_size = 4
@@ -37,8 +37,8 @@ pub type Layout {
 }
 
 pub fn lay_out(road: Road) -> (Layout, List<Row>) {
-  // At most two headings are green together, each with its through lanes and one turn. So this
-  // many intersections can share an exit, and what leaves them in a second fits in a u16.
+  // By `timing.few_are_green_together`, this many intersections can share an exit, and what leaves
+  // them in a second fits in a u16.
   var most_leaving = 0
   for way in road.ways {
     most_leaving =
@@ -85,14 +85,47 @@ pub fn Departures.new() -> Departures { Departures {} }
 pub inline fn Departures.count(edit self, edit tape: [Row], exits: [Gate], span: Span) {
   for k in 0..width { @seconds_gone[k] = @seconds_gone[k] +% @amount[k] *% span }
   for exit in exits {
-    var amount: WideRow = [0; width], gone: WideRow = [0; width]
-    for second in 0..span {
-      amount = wide_plus(amount, tape[exit.slot(second)])
-      for k in 0..width { gone[k] = gone[k] +% amount[k] }
-    }
-
+    (amount, gone) = add_up(tape[exit.slot(0)..exit.slot(0) + span])
     tape[exit.slot(0)..=exit.slot(max_span - 1)].fill(zeros)
     for k in 0..width { @amount[k] = @amount[k] +% Int(amount[k]) }
     for k in 0..width { @seconds_gone[k] = @seconds_gone[k] +% Int(gone[k]) }
+  }
+}
+
+// Takes what left in each second of a span. Returns the total, and how long all of it has been
+// gone.
+inline fn add_up(leaving: [Row]) -> (WideRow, WideRow) {
+  proved require leaving.size <= max_span
+  claim every k: Lane {
+    result.0[k] == total_left(leaving, k, leaving.size)
+      and result.1[k] == total_gone(leaving, k, leaving.size)
+  }
+
+  var amount: WideRow = [0; width], gone: WideRow = [0; width]
+  for second, row in leaving {
+    invariant every k: Lane {
+      amount[k] == total_left(leaving, k, second)
+        and amount[k] <= second * u16.max_value()
+        and gone[k] == total_gone(leaving, k, second)
+        and gone[k] <= second * max_span * u16.max_value()
+    }
+
+    amount = wide_plus(amount, row)
+    for k in 0..width { gone[k] = gone[k] +% amount[k] }
+  }
+
+  (amount, gone)
+}
+
+spec fn total_left(leaving: [Row], k: Lane, seconds: Int) -> Int {
+  row = leaving.get(seconds - 1) else return 0
+  total_left(leaving, k, seconds - 1) + row[k]
+}
+
+spec fn total_gone(leaving: [Row], k: Lane, seconds: Int) -> Int {
+  if seconds <= 0 {
+    0
+  } else {
+    total_gone(leaving, k, seconds - 1) + total_left(leaving, k, seconds)
   }
 }

@@ -213,3 +213,31 @@ pub proof fn drivers_get_a_green(timing: Timing, heading: Heading, turn: Turn) {
   require timing.needs.uses(heading, turn)
   claim timing.green(:vehicles(heading, turn)).seconds >= timing.needs.min_green
 }
+
+spec fn may_drive(timing: Timing, heading: Heading, turn: Turn, second: Size) -> Bool {
+  opaque
+
+  timing.is_green(:vehicles(heading, turn), second)
+}
+
+spec fn green_count(timing: Timing, turn: Turn, second: Size) -> Int {
+  Heading.all.count(heading => may_drive(timing, heading, turn, second))
+}
+
+// At most two through movements and two turns are green together.
+pub proof fn few_are_green_together(timing: Timing, second: Size) {
+  claim green_count(timing, :through, second) <= 2
+  claim green_count(timing, :left, second) + green_count(timing, :right, second) <= 2
+
+  prove every a: Heading {
+    every b: Heading {
+      every turn: Turn {
+        every other: Turn {
+          if a.is_on_avenue() != b.is_on_avenue() or a != b and turn is :left and other is :right {
+            not (may_drive(timing, a, turn, second) and may_drive(timing, b, other, second))
+          }
+        }
+      }
+    }
+  }
+}
