@@ -1,4 +1,5 @@
 import random
+import ./avenue { Avenue }
 import ./plan { Plan }
 import ./reader
 import ./rows { width }
@@ -98,4 +99,67 @@ test "a side street may have more room than the block that it feeds" {
   road = Road.of(avenue)
   plans = [samples.simple_plan(avenue, 60, [(0, 20), (30, 40)])]
   expect lane_delays(road, plans) == plain_delays(road, plans)
+}
+
+// At 36 km/h a cell is 10 m long. The short crossings allow cycles that are shorter than a bay.
+fn pair_with(side_street: Str, link: Str) -> Avenue {
+  reader.read_avenue("""
+    speed 36
+    lanes 1
+    clearance 1
+    min-green 2
+    times 0:00 0:04 0:10
+    intersection First
+      crossing avenue 2 street 2
+      eastbound arrivals 500 200
+      westbound
+      northbound {side_street}
+      southbound none
+    block 500
+    intersection Second
+      crossing avenue 2 street 2
+      eastbound {link}
+      westbound none
+      northbound none
+      southbound none
+    """)
+}
+
+fn expect_plain_delay(avenue: Avenue, cycle: Int, avenue_half: Int) {
+  road = Road.of(avenue)
+  plans = [samples.simple_plan(avenue, cycle, avenue.intersections.map(_ => (0, avenue_half)))]
+  expect lane_delays(road, plans) == plain_delays(road, plans)
+}
+
+test "a side street may get more than its trunk passes, though each bay could take its share" {
+  side_street = "left 5 right 40 bay 300 arrivals {each(1800, 1801, 2400)} 0"
+  expect_plain_delay(pair_with(side_street, "left 10"), 60, 10)
+}
+
+test "a turn bay may be just short enough to be counted, or just too long" {
+  link = "left 10 right 20 bay {10 * each(29..35)}"
+  expect_plain_delay(pair_with("none", link), each(14, 60), 10)
+}
+
+test "a side street's bays may take many cycles to cross, and fill before a lull" {
+  side_street = "left {each(20, 35, 50)} bay {each(100, 200, 400)} arrivals 1700 {each(0, 100)}"
+  expect_plain_delay(pair_with(side_street, "right 10"), each(10, 14), 3)
+}
+
+test "more than a u16 may leave the avenue in one second" {
+  var text = "speed 45\nlanes 8\nsaturation 2400\ntimes 0:00 0:02\n"
+  for i in 0..4 {
+    if i > 0 { text += "block 100\n" }
+    text += """
+      intersection Number {i}
+        crossing avenue 10 street 10
+        eastbound {if i == 0 { "none" } else { "" }}
+        westbound {if i == 3 { "none" } else { "" }}
+        northbound lanes 8 right 10 arrivals 40000
+        southbound lanes 8 right 10 arrivals 40000
+
+      """
+  }
+
+  expect_plain_delay(reader.read_avenue(text), 60, 20)
 }
