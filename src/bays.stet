@@ -167,7 +167,6 @@ inline fn advance_cells(
   cells[0] = plus(stuck, joining)
   for i in 2..cells.size {
     invariant here == (old cells)[i - 1]
-    invariant every n in i - 1..cells.size { cells[n] == (old cells)[n] }
     invariant every k: Lane {
       bay = bay_lane(old cells, shape, joining, allowed, k)
       if bay.can_advance(is_narrower) { coming[k] == bay.leaving(i - 2) }

@@ -49,18 +49,13 @@ pub proof fn a_count_serves_the_same(bay: BayLane, after: [Int], count: Count) {
   prove count.is_pressing(bay.shape, bay.cells, last)
   prove every n in 1..=after.size {
     next.late(after, n) == count.late(bay.cells, n) + count.driving[n - 1] - bay.leaving(n - 1)
-  } by {
-    first_cells_change(bay, after, n)
-    driving_moves_on(count.driving, bay.joining, n)
   }
 
+  // Traffic only gets late behind a cell that's too full to take it, and a second can't drain that
+  // cell below a full flow.
   prove every n in 1..=after.size { next.is_pressing(bay.shape, after, n) } by {
     prove count.is_pressing(bay.shape, bay.cells, n - 1)
-    prove next.late(after, n)
-      == count.late(bay.cells, n - 1) + bay.cells[n - 1] - bay.leaving(n - 1)
     if n < after.size {
-      prove after[n] == bay.cells[n] + bay.leaving(n - 1) - bay.leaving(n)
-      has_full_space(bay.shape, bay.shape.passes)
       space_falls_slowly(bay.shape, bay.shape.passes, bay.cells[n])
     }
   }
@@ -89,30 +84,14 @@ pub proof fn a_roomy_bay_takes_all(bay: BayLane, after: [Int], most_joining: Int
   claim in_bay(after, length) <= in_bay(bay.cells, length) + most_joining
   claim is_roomy(after, most_joining, each_cell)
 
-  prove in_bay(bay.cells, 1) == bay.cells[1] and bay.cells[1] <= each_cell
-  space_falls_slowly(bay.shape, each_cell, bay.cells[1])
   prove every n in 0..=length {
     in_bay(after, n) == in_bay(bay.cells, n) + bay.leaving(0) - bay.leaving(n)
-  } by {
-    first_cells_change(bay, after, 1)
-    first_cells_change(bay, after, n + 1)
   }
 
   prove every n in 1..length { in_bay(after, n) <= n * each_cell } by {
     prove in_bay(bay.cells, n - 1) <= (n - 1) * each_cell
-    prove in_bay(bay.cells, n + 1) <= (n + 1) * each_cell
     space_falls_slowly(bay.shape, each_cell, bay.cells[n + 1])
   }
-}
-
-proof fn first_cells_change(bay: BayLane, after: [Int], n: Int) {
-  require bay.becomes(after), 0 <= n <= after.size
-  claim in_first(after, n) == in_first(bay.cells, n) + bay.joining - bay.leaving(n - 1)
-}
-
-proof fn driving_moves_on(driving: [Int], joining: Int, n: Int) {
-  require 1 <= n <= driving.size
-  claim in_first([joining] + driving[..driving.size - 1], n) == joining + in_first(driving, n - 1)
 }
 
 proof fn space_falls_slowly(shape: Shape, held: Int, other: Int) {

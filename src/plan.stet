@@ -114,12 +114,4 @@ pub proof fn unpacks_as_it_was(plan: Plan, needs: [Needs]) {
   require needs.size == plan.timings.size
   require every i, timing in plan.timings { timing.needs == needs[i] }
   claim plan.pack().unpack(needs) == plan
-
-  wishes = plan.pack().wishes()
-  prove every i, timing in plan.timings { wishes[i] == timing.choice }
-  prove every i, each in plan.timings {
-    Timing.nearest(needs[i], plan.cycle, wishes[i]) == each
-  } by {
-    timing.nearest_keeps_a_timing(each)
-  }
 }

@@ -176,7 +176,6 @@ pub fn Road.of(avenue: Avenue) -> Road {
 
   var ways = List<Way>(), cell_count: Size = 0
   for n in 0..4 * avenue.intersections.size {
-    invariant ways.size == n
     invariant every i, way in ways { way.is_placed(avenue, i / 4, Heading.all[i % 4]) }
     invariant every way in ways { way.last_cell() < cell_count }
     invariant every later in 0..n {
@@ -242,7 +241,6 @@ pub fn Road.narrow(edit self, start: TimeOfDay, end: TimeOfDay) {
     }
 
     invariant is_unbroken(kept)
-    invariant every each in kept { only_feeds_entrances(each.arrivals, @ways) }
     invariant total_arrivals(kept) == arrivals_between(@periods[..i], start, end)
 
     if period.start < end and start < period.end {

@@ -70,15 +70,12 @@ pub fn run(road: Road, plan: Plan, watch: fn(Size, Traffic)) -> Traffic {
 
   var traffic = Traffic.empty(road)
   for n, period in road.periods {
-    invariant traffic.fits(road)
     invariant traffic.arrived == total_arrivals(road.periods[..n])
     invariant traffic.waited.size == if n == 0 { 0 } else { road.periods[n - 1].end - road.start() }
 
     for time in period.start..period.end {
-      invariant traffic.fits(road)
       invariant traffic.arrived
         == total_arrivals(road.periods[..n]) + (time - period.start) * period.arrivals.sum()
-      invariant traffic.waited.size == time - road.start()
 
       second = time - road.start()
       traffic.step(road, plan, second, period.arrivals)
@@ -130,13 +127,9 @@ fn Traffic.step(edit self, road: Road, plan: Plan, second: Size, arrivals: [PerH
   before = copy @cells
   var moves = List<Move>()
   for i, way in road.ways {
-    invariant @arrived == old @arrived + arrivals[..i].sum()
     invariant @delay_outside.sum() == old @delay_outside.sum() + @waiting[..i].sum()
     invariant scene.is_done_up_to(i, @cells)
     invariant every n, each in road.ways { each.is_entrance or @waiting[n] == 0 }
-    invariant every n, each in road.ways {
-      @served[n] == (old @served)[n] + only_if(n < i, scene.total_crossing(each))
-    }
 
     spec so_far = @cells
     @arrived += arrivals[i]
@@ -171,11 +164,7 @@ fn apply(edit cells: [Size], moves: [Move]) -> Size {
   claim every cell in 0..cells.size { cells[cell] == (old cells)[cell] + gain(moves, cell) }
 
   var departed: Size = 0
-  for done, move in moves {
-    invariant every cell in 0..cells.size {
-      cells[cell] == (old cells)[cell] + gain(moves[..done], cell)
-    }
-
+  for move in moves {
     cells[move.from] -= move.amount
     if move.to is some(to) { cells[to] += move.amount } else { departed += move.amount }
   }

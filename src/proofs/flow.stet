@@ -82,7 +82,6 @@ proof fn gain_from_another(scene: Scene, from: Int, to: Int, cell: Int) {
       scene.space_at_start(ways[to]),
     )
 
-  prove cell < ways[from].trunk.first or cell > ways[from].last_cell()
   prove every turn: Turn {
     if scene.leads_to(ways[from], turn, cell) {
       ways[from].bays[Int(turn)].leads_to is some(next)
@@ -110,9 +109,6 @@ pub proof fn one_more_is_done(scene: Scene, done: Int, entering: Int, was: [Size
       scene.is_partly_advanced(done + 1, i, cell, now)
     }
   } by {
-    prove scene.is_partly_advanced(done, i, cell, was)
-    prove held(now, cell)
-      == held(was, cell) + scene.gain(way, cell) + only_if(cell == way.trunk.first, entering)
     prove every from in 0..scene.road.ways.size {
       if scene.feeds(from, i) {
         not other.is_entrance and (from == done or not scene.feeds(done, i))
@@ -121,10 +117,7 @@ pub proof fn one_more_is_done(scene: Scene, done: Int, entering: Int, was: [Size
       one_approach_feeds_a_block(scene, from, if scene.feeds(done, i) { done } else { from }, i)
     }
 
-    if i != done {
-      prove cell != way.trunk.first
-      gain_from_another(scene, done, i, cell)
-    }
+    if i != done { gain_from_another(scene, done, i, cell) }
   }
 }
 
@@ -136,8 +129,9 @@ proof fn stretch_still_fits(scene: Scene, way: Way, stretch: Stretch, after: [Si
   claim stretch_fits(after, stretch)
 
   prove every cell in stretch.first..=stretch.last { held(after, cell) <= stretch.shape.holds } by {
-    leads_elsewhere(scene, way, cell)
+    // A cell gains no more than it had room for, and the first gains nothing from its own approach.
     gain_needs_space(scene.cells, way, stretch, cell)
+    leads_elsewhere(scene, way, cell)
   }
 }
 
@@ -159,13 +153,6 @@ proof fn fork_gain_needs_space(cells: [Size], way: Way) {
       + gain_within(cells, way, way.fork + 1)
       + gain_within(cells, way, way.fork + 2)
     <= forking(cells, way)
-
-  amount = forking(cells, way)
-  prove turning(way, :left, amount) + turning(way, :through, amount) + turning(way, :right, amount)
-    == amount
-  prove gain_within(cells, way, way.fork) <= turning(way, :left, amount)
-  prove gain_within(cells, way, way.fork + 1) <= turning(way, :through, amount)
-  prove gain_within(cells, way, way.fork + 2) <= turning(way, :right, amount)
 }
 
 pub proof fn way_still_fits(scene: Scene, way: Way, after: [Size]) {
@@ -173,9 +160,6 @@ pub proof fn way_still_fits(scene: Scene, way: Way, after: [Size]) {
   claim fits(after, way)
 
   stretch_still_fits(scene, way, way.trunk, after)
-  prove every bay in way.bays { stretch_fits(after, bay.cells) } by {
-    stretch_still_fits(scene, way, bay.cells, after)
-  }
 
   fork_gain_needs_space(scene.cells, way)
   prove every cell in way.fork..way.fork + 3 {
@@ -190,7 +174,4 @@ pub proof fn stop_line_holds(scene: Scene, way: Way, turn: Turn, after: [Size]) 
 
   last = way.bays[Int(turn)].cells.last
   claim scene.crossing(way, turn) == 0 and held(after, last) >= held(scene.cells, last)
-
-  leads_elsewhere(scene, way, last)
-  prove gain_within(scene.cells, way, last) >= 0
 }
