@@ -1,9 +1,9 @@
 import ./samples
 
-fn surveyed(avenue: Avenue, timings: [(Int, Int)]) -> Survey {
+fn surveyed(avenue: Avenue, timings: [(Int, Int)], cycle: Int = 60) -> Survey {
   road = Road.of(avenue)
   var survey = Survey.new(road)
-  plan = samples.simple_plan(avenue, 60, timings)
+  plan = samples.simple_plan(avenue, cycle, timings)
   _ = traffic.run(road, plan, (second, now) => survey.record(road, second, now))
   survey
 }
@@ -24,6 +24,23 @@ test "a queue that fills its block is marked, and one at an entrance runs on out
   expect 140 * 7 < survey.longest_meters(0) < 155 * 7
   expect survey.seconds_backed_up(0) == 0
   expect survey.chart(avenue, Road.of(avenue)).contains("  Second   |XXXXXXXXXX|\n")
+}
+
+test "slow traffic that rides a green wave isn't a queue" {
+  var avenue = samples.straight_pair(250, 300, "0:05")
+  avenue.settings.speed = 25
+  survey = surveyed(avenue, [(0, 34), (36, 34)])
+  expect survey.longest_meters(4) == 0 and survey.seconds_backed_up(4) == 0
+}
+
+// The first light could pass 37 vehicles in a cycle and the second only 34, so the block fills. By
+// the time that the stops and starts reach its far end, they've evened out into a crawl.
+test "a queue that crawls along a whole block has backed up" {
+  var avenue = samples.straight_pair(400, 1700, "0:30")
+  avenue.settings.speed = 50
+  avenue.intersections[0].to_cross_avenue = 8
+  survey = surveyed(avenue, [(0, 78), (29, 72)], cycle: 90)
+  expect survey.longest_meters(4) == 400 and survey.seconds_backed_up(4) > 0
 }
 
 test "the columns cover the whole run, however long it is" {
