@@ -1,3 +1,6 @@
+import random
+import ./compass { Turn }
+import ./plan { Plan }
 import ./samples
 
 fn surveyed(avenue: Avenue, timings: [(Int, Int)], cycle: Int = 60) -> Survey {
@@ -41,6 +44,115 @@ test "a queue that crawls along a whole block has backed up" {
   avenue.intersections[0].to_cross_avenue = 8
   survey = surveyed(avenue, [(0, 78), (29, 72)], cycle: 90)
   expect survey.longest_meters(4) == 400 and survey.seconds_backed_up(4) > 0
+}
+
+// What happened on one approach in one second, and what the survey made of it.
+data Sighting {
+  was_delayed: Bool,
+  offered: Int,  // What stood at a green light that leads here.
+  entered: Int,
+  stayed_at_entry: Int,  // What was in its first cell, and still is.
+  meters: Int,
+  is_backed_up: Bool,
+}
+
+// Returns each second's sighting, by Way.
+fn sightings(road: Road, plan: Plan) -> List<List<Sighting>> {
+  var by_way = List.filled(road.ways.size, List<Sighting>()), before = Traffic.empty(road)
+  _ = traffic.run(road, plan, (second, now) => {
+    var survey = Survey.new(road)
+    survey.record(road, second, now)
+    offered = offers(road, plan, second, before)
+    for i, way in road.ways {
+      entered = has_entered(now, i, way) - has_entered(before, i, way)
+      by_way[i].push(Sighting {
+        was_delayed: now.delay_on_road[i] > before.delay_on_road[i] or now.waiting[i] > 0,
+        offered: offered[i],
+        entered,
+        stayed_at_entry: now.cells[way.trunk.first] - entered,
+        meters: survey.longest_meters(i),
+        is_backed_up: survey.seconds_backed_up(i) > 0,
+      })
+    }
+
+    before = now
+  })
+
+  by_way
+}
+
+fn offers(road: Road, plan: Plan, second: Size, traffic: Traffic) -> List<Int> {
+  var offered = List.filled(road.ways.size, 0)
+  for way in road.ways {
+    for turn in Turn.all {
+      bay = way.bays[Int(turn)]
+      next = bay.leads_to else continue
+      if plan.timings[way.intersection].is_green(:vehicles(way.heading, turn), second) {
+        offered[next] += min(traffic.cells[bay.cells.last], bay.cells.shape.passes)
+      }
+    }
+  }
+
+  offered
+}
+
+fn has_entered(traffic: Traffic, i: Size, way: Way) -> Int {
+  traffic.served[i] + traffic.cells[way.trunk.first..=way.last_cell()].sum()
+}
+
+type Sketch = any_avenue | bottleneck
+
+fn random_run(sketch: Sketch, seed: u32) -> (Road, List<List<Sighting>>) {
+  var rng = random.new(seed)
+  (avenue, plan) = match sketch {
+    :any_avenue => {
+      uneven = samples.uneven_avenue(edit rng)
+      (uneven, samples.similar_plans(edit rng, uneven, 1)[0])
+    }
+    :bottleneck => random_bottleneck(edit rng)
+  }
+
+  road = Road.of(avenue)
+  (road, sightings(road, plan))
+}
+
+// Heavy traffic, and a second light that passes less than the first.
+fn random_bottleneck(edit rng: random.Rng) -> (Avenue, Plan) {
+  var avenue = samples.straight_pair(rng.between(30, 400), 2400, "0:12")
+  avenue.settings.speed = rng.between(20, 120)
+  avenue.settings.saturation = rng.between(1400, 2400)
+  plan = samples.simple_plan(avenue, 90, [(0, 76), (rng.below(90), rng.between(40, 74))])
+  (avenue, plan)
+}
+
+test "a queue is only shown where traffic is held up" (sketch: Sketch, seed: u32) {
+  set_time_limit(120s)
+  for seconds in random_run(sketch, seed).1 {
+    for seen in seconds {
+      expect seen.meters == 0 or seen.was_delayed
+      expect not seen.is_backed_up or seen.stayed_at_entry > 0
+    }
+  }
+}
+
+// This looks at two seconds together, since a slow road's full flow comes in alternate pulses.
+test "a block that turns traffic away, at under four fifths of its full flow, has backed up" (
+  sketch: Sketch,
+  seed: u32,
+) {
+  set_time_limit(120s)
+  (road, by_way) = random_run(sketch, seed)
+  for i, seconds in by_way {
+    shape = road.ways[i].trunk.shape
+    full_flow = min(2 * Int(shape.passes), shape.holds)
+    for second in 1..seconds.size {
+      pair = seconds[second - 1..=second]
+      if pair.all(seen => seen.entered < seen.offered)
+          and 5 * pair.sum(seen => seen.entered) < 4 * full_flow {
+        expect pair.any(seen => seen.is_backed_up)
+      }
+    }
+  }
 }
 
 test "the columns cover the whole run, however long it is" {
