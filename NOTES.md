@@ -17,6 +17,8 @@
 5. Traffic that's waiting to enter the avenue counts toward a plan's delay.
 6. The delay that a plan was chosen for is the delay that's printed for it.
 7. Another round never makes the best plan worse.
+8. A queue is only shown where traffic is held up. A block that turns traffic away, and takes in
+   less than four fifths of its full flow, is shown as backed up.
 
 ## Other rules
 - Delay is the time that traffic spends not moving at full speed, on the road or waiting to enter.
@@ -35,8 +37,9 @@
 - A bay that overflows ends up blocking every lane behind it.
 - A road can't carry more than half of a jammed cell in each second. So below about 30 km/h, or in
   a very short block, it may carry less than `saturation`.
-- A queue runs from the stop line to the farthest cell that's more than half full. Traffic that's
-  waiting to enter adds its own length.
+- A queue runs from the stop line to the farthest cell where the traffic that couldn't move on in
+  that second fills more than a tenth of it. So a crawl counts, and a length is in whole cells,
+  usually rounded up. Traffic that's waiting to enter adds its own length.
 - An approach's Vehicles are all those that reached it, even if they hadn't left by the end.
 - An avenue whose crossings don't fit in the longest cycle is refused.
 - The report's count of plans includes any repeats, though a repeat isn't run again.

@@ -41,7 +41,7 @@ pub fn Survey.record(edit self, road: Road, second: Size, traffic: Traffic) {
   column = second / (60 * @minutes_per_column)
   for i, way in road.ways {
     edit sample = @by_way[i][column]
-    cells = queued_cells(way, traffic.cells)
+    cells = queued_cells(way, traffic.standing)
     sample.meters = max(sample.meters, queue_meters(way, cells, traffic.waiting[i]))
     if cells == way.length() and not way.is_entrance { sample.seconds_backed_up += 1 }
   }
@@ -57,24 +57,27 @@ pub fn Survey.seconds_backed_up(self, way: Size) -> Int {
 }
 
 // Counts from the stop line to the back of the queue, whose front may already be moving.
-fn queued_cells(way: Way, cells: [Size]) -> Int {
-  in_trunk = reach(way.trunk, cells)
+fn queued_cells(way: Way, standing: [Size]) -> Int {
+  in_trunk = reach(way.trunk, standing)
   if in_trunk > 0 { return way.length() - way.trunk.size() + in_trunk }
-  if is_queued(way.trunk.shape, cells[way.fork..way.fork + 3].sum()) {
+  if is_queued(way.trunk.shape, standing[way.fork..way.fork + 3].sum()) {
     return way.length() - way.trunk.size()
   }
 
   var longest = 0
-  for bay in way.bays { longest = max(longest, reach(bay.cells, cells)) }
+  for bay in way.bays { longest = max(longest, reach(bay.cells, standing)) }
   longest
 }
 
-fn reach(stretch: Stretch, cells: [Size]) -> Int {
-  back = cells[stretch.first..=stretch.last].find_where(held => is_queued(stretch.shape, held))
+fn reach(stretch: Stretch, standing: [Size]) -> Int {
+  back =
+    standing[stretch.first..=stretch.last].find_where(amount => is_queued(stretch.shape, amount))
   stretch.size() - (back else stretch.size())
 }
 
-fn is_queued(shape: Shape, held: Size) -> Bool { 2 * held > shape.holds }
+// How full a cell is can't tell this: slow traffic fills over half of one as it flows freely, and a
+// queue that crawls may fill less. The margin leaves out the faint ripples that a start sends back.
+fn is_queued(shape: Shape, standing: Size) -> Bool { 10 * standing > shape.holds }
 
 // Traffic that's waiting to enter stands in line behind the whole approach.
 fn queue_meters(way: Way, cells: Int, waiting: Size) -> Int {

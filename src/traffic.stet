@@ -11,6 +11,7 @@ import ./road {
 
 pub type Traffic {
   pub readonly cells: List<Size>,
+  pub readonly standing: List<Size>,  // By cell, what couldn't move on in the latest second.
   pub readonly arrived: Size,
   pub readonly departed: Size,
 
@@ -46,6 +47,7 @@ pub fn Traffic.empty(road: Road) -> Traffic {
   zeros: List<Size> = List.filled(road.ways.size, 0)
   Traffic {
     cells: List.filled(road.cell_count, 0),
+    standing: List.filled(road.cell_count, 0),
     arrived: 0,
     departed: 0,
     waiting: zeros,
@@ -125,6 +127,7 @@ fn Traffic.step(edit self, road: Road, plan: Plan, second: Size, arrivals: [PerH
   }
 
   before = copy @cells
+  @standing = before
   var moves = List<Move>()
   for i, way in road.ways {
     invariant @delay_outside.sum() == old @delay_outside.sum() + @waiting[..i].sum()
@@ -144,8 +147,8 @@ fn Traffic.step(edit self, road: Road, plan: Plan, second: Size, arrivals: [PerH
     @served[i] += add_crossings(edit moves, before, road, way, plan, second)
 
     // Traffic is delayed by each second in which it doesn't move.
-    @delay_on_road[i] += before[way.trunk.first..=way.last_cell()].sum()
-      - moves.sum(move => move.amount)
+    for move in moves { @standing[move.from] -= move.amount }
+    @delay_on_road[i] += @standing[way.trunk.first..=way.last_cell()].sum()
     @departed += apply(edit @cells, moves)
     proof flow.one_more_is_done(scene, i, entering, so_far, @cells)
   }

@@ -24,9 +24,9 @@ Backed up is how long the queue reached the previous intersection.
 Intersection  Approach    Vehicles  Delay  Outside  s/vehicle  Longest queue  Backed up
 Mill          eastbound       90.0    2.3      1.8       90.1          437 m          -
 Mill          westbound        0.0    0.0        -          -            0 m        0 s
-Mill          southbound       8.0    0.1      0.0       51.1           20 m          -
-Oak           eastbound       32.4    0.3        -       33.2           60 m      103 s
-Oak           northbound      20.0    0.0      0.0        4.0           10 m          -
+Mill          southbound       8.0    0.1      0.0       51.1           30 m          -
+Oak           eastbound       32.4    0.3        -       33.2           60 m      114 s
+Oak           northbound      20.0    0.0      0.0        4.0           20 m          -
 Whole avenue                 118.0    2.7      1.8       82.0
 
 QUEUES
@@ -42,7 +42,7 @@ westbound    08:00
   Mill      |    |
 
 northbound   08:00
-  Oak       |▁▁▁▁|
+  Oak       |▂▂▂▂|
 
 southbound   08:00
-  Mill      |▁▁▂▂|
+  Mill      |▁▂▂▂|
