@@ -113,6 +113,11 @@ fn Traffic.step(edit self, road: Road, plan: Plan, second: Size, arrivals: [PerH
   claim every way in road.ways { scene.has_advanced(way, @cells) }
   claim @fits(road)
 
+  // Traffic only waits to enter for lack of room.
+  claim every i, way in road.ways {
+    @waiting[i] == max((old @waiting)[i] + arrivals[i] - scene.space_at_start(way), 0)
+  }
+
   // Nothing crosses a stop line on red, or into a block that's full.
   claim every i, way in road.ways { @served[i] == (old @served)[i] + scene.total_crossing(way) }
   claim every way in road.ways {
