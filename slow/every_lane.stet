@@ -8,6 +8,7 @@ import /src/reader
 import /src/road { Road }
 import /src/rows { width }
 import /src/search { Effort, Search }
+import /src/timetable { Timetable }
 import /src/traffic
 import /src/trials { Trials }
 
@@ -45,7 +46,8 @@ fn lanes_agree(description: Str) -> Bool {
 
 fn batch_agrees(trials: Trials, plans: [Plan]) -> Bool {
   found = trials.delays(plans.map(plan => plan.pack()))
-  expected = parallel.map(plans, plan => traffic.run(trials.road, plan, (_, _) => {}).delay())
+  expected =
+    parallel.map(plans, plan => traffic.run(trials.road, Timetable.of(plan), (_, _) => {}).delay())
   if found != expected {
     Console.print("the lanes gave {found}, and the plain runs {expected}")
   }

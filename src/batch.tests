@@ -4,6 +4,7 @@ import ./plan { Plan }
 import ./reader
 import ./rows { width }
 import ./samples
+import ./timetable { Timetable }
 import ./traffic
 
 fn lane_delays(road: Road, plans: [Plan]) -> List<Int> {
@@ -11,7 +12,7 @@ fn lane_delays(road: Road, plans: [Plan]) -> List<Int> {
 }
 
 fn plain_delays(road: Road, plans: [Plan]) -> List<Int> {
-  plans.map(plan => traffic.run(road, plan, (_, _) => {}).delay())
+  plans.map(plan => traffic.run(road, Timetable.of(plan), (_, _) => {}).delay())
 }
 
 test "each lane gets the delay of a plain run" (seed: u32) {

@@ -7,6 +7,37 @@ pub type Turn = left | through | right
 // Everything that has a light: a stream of vehicles, or the crosswalk on one side.
 pub type Signal = vehicles(Heading, Turn) | walkers(Side)
 
+pub const signal_count = 16
+
+// In the order of a report, which has a row for each heading and the crosswalk on its right.
+pub const signals: [Signal; signal_count] = [
+  :vehicles(:eastbound, :left),
+  :vehicles(:eastbound, :through),
+  :vehicles(:eastbound, :right),
+  :walkers(:south),
+  :vehicles(:westbound, :left),
+  :vehicles(:westbound, :through),
+  :vehicles(:westbound, :right),
+  :walkers(:north),
+  :vehicles(:northbound, :left),
+  :vehicles(:northbound, :through),
+  :vehicles(:northbound, :right),
+  :walkers(:east),
+  :vehicles(:southbound, :left),
+  :vehicles(:southbound, :through),
+  :vehicles(:southbound, :right),
+  :walkers(:west),
+]
+
+pub fn Signal.index(self) -> Size {
+  claim result < signal_count and signals[result] == self
+
+  match self {
+    :vehicles(heading, turn) => 4 * Int(heading) + Int(turn)
+    :walkers(side) => 4 * Int(side.traffic_beside()) + 3
+  }
+}
+
 pub fn Heading.is_on_avenue(self) -> Bool { self is :eastbound | :westbound }
 
 pub fn Heading.opposite(self) -> Heading { @after(:left).after(:left) }

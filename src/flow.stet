@@ -1,9 +1,9 @@
 // What a second does to the cells, as equations. None of this is compiled, and it shares no code
 // with the runs that are proved to follow it.
 import ./compass { Turn }
-import ./plan { Plan }
+import ./greens
 import ./road { Road, Shape, Stretch, Way, whole_share }
-import ./timing
+import ./timetable { Timetable }
 
 part proofs/flow
 
@@ -89,13 +89,13 @@ pub spec fn gain_within(cells: [Size], way: Way, cell: Int) -> Int {
 }
 
 // How things stand as a second begins.
-pub spec data Scene { road: Road, plan: Plan, second: Size, cells: [Size] }
+pub spec data Scene { road: Road, timetable: Timetable, second: Size, cells: [Size] }
 
 pub spec fn Scene.is_green(self, way: Way, turn: Turn) -> Bool {
   opaque
 
-  @plan.timings.get(way.intersection) is some(timing)
-    and timing.is_green(:vehicles(way.heading, turn), @second)
+  @timetable.sites.get(way.intersection) is some(site)
+    and site.is_green(:vehicles(way.heading, turn), @second)
 }
 
 pub spec fn Scene.space_at_start(self, way: Way) -> Int {

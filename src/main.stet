@@ -11,11 +11,12 @@ import ./reader
 import ./report
 import ./road { Road }
 import ./search { Count, Effort, Search }
+import ./timetable { Timetable }
 import ./traffic
 
 // The timings are printed for the avenue that was read, and are those that the plain run measured.
-claim before report.timings(shown, plan) {
-  reader.read_avenue returned shown and traffic.run(plan: plan) returned _
+claim before report.timings(shown, timetable) {
+  reader.read_avenue returned shown and traffic.run(timetable: timetable) returned _
 }
 
 // All that the file says arrives in the report's times is waiting, is on the road or has left. And
@@ -35,7 +36,8 @@ claim before report.summary(road, outcome, _, _) {
 // No edit can skip the check that the printed delay is the one that the winner was chosen for.
 claim before report.summary(_, outcome, _, _) {
   any Search.best_plan(search) returned plan {
-    search.best().delay == outcome.delay() and traffic.run(plan: plan) returned outcome
+    search.best().delay == outcome.delay()
+      and traffic.run(timetable: Timetable.of(plan)) returned outcome
   }
 }
 
@@ -97,14 +99,14 @@ fn retime(avenue: Avenue, road: Road, options: Options) -> Text {
   }
 
   // The lanes only give a total, so the details come from running the winner again by itself.
-  (plan, delay) = (search.best_plan(), search.best().delay)
+  (winner, delay) = (Timetable.of(search.best_plan()), search.best().delay)
   var survey = Survey.new(road)
-  outcome = traffic.run(road, plan, (second, now) => survey.record(road, second, now))
+  outcome = traffic.run(road, winner, (second, now) => survey.record(road, second, now))
   if outcome.delay() != delay { panic("the SIMD lanes and the plain run disagree") }
 
   sections = [
     report.summary(road, outcome, effort.rounds * effort.plans_per_round, first_delay),
-    report.timings(avenue, plan),
+    report.timings(avenue, winner),
     report.delays(avenue, road, outcome, survey),
     survey.chart(avenue, road),
   ]

@@ -2,12 +2,13 @@ import random
 import ./compass { Turn }
 import ./plan { Plan }
 import ./samples
+import ./timetable { Timetable }
 
 fn surveyed(avenue: Avenue, timings: [(Int, Int)], cycle: Int = 60) -> Survey {
   road = Road.of(avenue)
   var survey = Survey.new(road)
   plan = samples.simple_plan(avenue, cycle, timings)
-  _ = traffic.run(road, plan, (second, now) => survey.record(road, second, now))
+  _ = traffic.run(road, Timetable.of(plan), (second, now) => survey.record(road, second, now))
   survey
 }
 
@@ -59,7 +60,7 @@ data Sighting {
 // Returns each second's sighting, by Way.
 fn sightings(road: Road, plan: Plan) -> List<List<Sighting>> {
   var by_way = List.filled(road.ways.size, List<Sighting>()), before = Traffic.empty(road)
-  _ = traffic.run(road, plan, (second, now) => {
+  _ = traffic.run(road, Timetable.of(plan), (second, now) => {
     var survey = Survey.new(road)
     survey.record(road, second, now)
     offered = offers(road, plan, second, before)

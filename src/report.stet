@@ -2,10 +2,10 @@
 import unicode
 import ./avenue { Avenue, time_text }
 import ./compass { Heading, Side, Signal, Turn }
-import ./plan { Plan }
+import ./greens { Greens }
 import ./queues { Survey }
 import ./road { Road, Way, parts_per_vehicle, rounded_ratio }
-import ./timing { Timing }
+import ./timetable { Timetable }
 import ./traffic { Traffic }
 
 pub fn summary(road: Road, traffic: Traffic, plans_tried: Int, first_delay: Int) -> Text {
@@ -22,72 +22,72 @@ pub fn summary(road: Road, traffic: Traffic, plans_tried: Int, first_delay: Int)
     """
 }
 
-pub fn timings(avenue: Avenue, plan: Plan) -> Text {
+pub fn timings(avenue: Avenue, timetable: Timetable) -> Text {
   // No plan is printed unless it has this avenue's crossing times, clearance and minimum green.
-  proved require plan.is_for(avenue)
+  proved require timetable.is_for(avenue)
 
   var rows: List<List<Text>> = [
     ["Intersection", "Approach", "Left", "Through", "Right", "Crosswalk", "Walk"],
   ]
-  rows.append(timing_rows(avenue, plan))
+  rows.append(timing_rows(avenue, timetable))
 
   """
     TIMINGS
-    All the lights share a cycle of {plan.cycle} s. Each green is shown as its start and end in that
+    All the lights share a cycle of {timetable.cycle} s. Each green is shown as its start and end in that
     cycle, then its length. It's followed by {avenue.settings.clearance} s of yellow and all-red.
 
     {unicode.format_table(rows, [])}
     """
 }
 
-fn timing_rows(avenue: Avenue, plan: Plan) -> List<List<Text>> {
-  // Each intersection has a row for each heading, with its own name and its own timing.
-  claim result.size == 4 * plan.timings.size
+fn timing_rows(avenue: Avenue, timetable: Timetable) -> List<List<Text>> {
+  // Each intersection has a row for each heading, with its own name and its own greens.
+  claim result.size == 4 * timetable.sites.size
   claim every n, row in result {
-    row == timing_row(avenue.intersections[n / 4].name, plan.timings[n / 4], Heading.all[n % 4])
+    row == timing_row(avenue.intersections[n / 4].name, timetable.sites[n / 4], Heading.all[n % 4])
   }
 
-  List.filled_by(4 * plan.timings.size, n => {
-    timing_row(avenue.intersections[n / 4].name, plan.timings[n / 4], Heading.all[n % 4])
+  List.filled_by(4 * timetable.sites.size, n => {
+    timing_row(avenue.intersections[n / 4].name, timetable.sites[n / 4], Heading.all[n % 4])
   })
 }
 
-fn timing_row(name: Str, timing: Timing, heading: Heading) -> List<Text> {
+fn timing_row(name: Str, greens: Greens, heading: Heading) -> List<Text> {
   // Each green is in its own turn's column, or beside its own crosswalk's name.
   claim result.size == 7 and result[1] == heading.name
   claim every turn: Turn {
-    result[2 + Int(turn)] == green_text(timing, :vehicles(heading, turn))
+    result[2 + Int(turn)] == green_text(greens, :vehicles(heading, turn))
   }
 
   claim every side: Side {
     if side.traffic_beside() == heading {
-      result[5] == "{side.name} side" and result[6] == green_text(timing, :walkers(side))
+      result[5] == "{side.name} side" and result[6] == green_text(greens, :walkers(side))
     }
   }
 
   side = Side.all.first_where(each => each.traffic_beside() == heading)
     else panic("every heading has a crosswalk on its right")
   var row: List<Text> = [if heading is :eastbound { name } else { "" }, heading.name]
-  for turn in Turn.all { row.push(green_text(timing, :vehicles(heading, turn))) }
-  row + ["{side.name} side", green_text(timing, :walkers(side))]
+  for turn in Turn.all { row.push(green_text(greens, :vehicles(heading, turn))) }
+  row + ["{side.name} side", green_text(greens, :walkers(side))]
 }
 
-fn green_text(timing: Timing, signal: Signal) -> Text {
+fn green_text(greens: Greens, signal: Signal) -> Text {
   // A dash is never green, and anything else is green from its first number until its second.
-  claim if timing.green(signal).seconds == 0 {
-    result == "-" and every second: Size { not timing.is_green(signal, second) }
+  claim if greens.green(signal).seconds == 0 {
+    result == "-" and every second: Size { not greens.is_green(signal, second) }
   } else {
-    green = timing.green(signal)
-    any end in 1..=timing.cycle {
+    green = greens.green(signal)
+    any end in 1..=greens.cycle {
       result == "{green.start}-{end} ({green.seconds})" and every second: Size {
-        timing.is_green(signal, second) == is_within(second % timing.cycle, green.start, end)
+        greens.is_green(signal, second) == is_within(second % greens.cycle, green.start, end)
       }
     }
   }
 
-  green = timing.green(signal)
+  green = greens.green(signal)
   if green.seconds == 0 { return "-" }
-  end = (green.start + green.seconds - 1) % timing.cycle + 1
+  end = (green.start + green.seconds - 1) % greens.cycle + 1
   "{green.start}-{end} ({green.seconds})"
 }
 

@@ -3,7 +3,8 @@ import ./samples
 
 test "a green is shown on the shared clock, and may run past the cycle's end" {
   avenue = samples.straight_pair(200, 600, "0:10")
-  expect timings(avenue, samples.simple_plan(avenue, 60, [(0, 34), (50, 14)])).lines()[4..] == [
+  plan = samples.simple_plan(avenue, 60, [(0, 34), (50, 14)])
+  expect timings(avenue, Timetable.of(plan)).lines()[4..] == [
     "Intersection  Approach    Left  Through     Right  Crosswalk   Walk",
     "First         eastbound   -     0-30 (30)   -      south side  0-30 (30)",
     "              westbound   -     0-30 (30)   -      north side  0-30 (30)",
@@ -16,7 +17,7 @@ test "a green is shown on the shared clock, and may run past the cycle's end" {
   ]
 
   late = samples.simple_plan(avenue, 60, [(45, 34), (0, 34)])
-  expect green_text(late.timings[0], :vehicles(:eastbound, :through)) == "45-15 (30)"
+  expect green_text(Greens.of(late.timings[0]), :vehicles(:eastbound, :through)) == "45-15 (30)"
 }
 
 test "the printed greens are the seconds in which the lights are green" (seed: u32) {
@@ -28,7 +29,7 @@ test "the printed greens are the seconds in which the lights are green" (seed: u
   }
 
   for signal in signals {
-    (before, after) = green_text(plan.timings[0], signal).cut(' ').0.cut('-')
+    (before, after) = green_text(Greens.of(plan.timings[0]), signal).cut(' ').0.cut('-')
     start = before.to_int() else 0  // A dash alone means that it's never green.
     end = (after else "").to_int() else 0
     for second in 0..plan.cycle {

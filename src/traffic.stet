@@ -4,10 +4,10 @@
 import ./avenue { PerHour }
 import ./compass { Turn }
 import ./flow { Scene, only_if }
-import ./plan { Plan }
 import ./road {
   Bay, Road, Shape, Share, Stretch, Way, only_feeds_entrances, total_arrivals, whole_share,
 }
+import ./timetable { Timetable }
 
 pub type Traffic {
   pub readonly cells: List<Size>,
@@ -65,7 +65,7 @@ pub fn Traffic.delay(self) -> Int {
 }
 
 // Runs every period, starting from an empty road. After each second, `watch` gets its number.
-pub fn run(road: Road, plan: Plan, watch: fn(Size, Traffic)) -> Traffic {
+pub fn run(road: Road, timetable: Timetable, watch: fn(Size, Traffic)) -> Traffic {
   claim result.fits(road)
   claim result.arrived == total_arrivals(road.periods)
   claim result.waited.size == road.end() - road.start()
@@ -80,7 +80,7 @@ pub fn run(road: Road, plan: Plan, watch: fn(Size, Traffic)) -> Traffic {
         == total_arrivals(road.periods[..n]) + (time - period.start) * period.arrivals.sum()
 
       second = time - road.start()
-      traffic.step(road, plan, second, period.arrivals)
+      traffic.step(road, timetable, second, period.arrivals)
       watch(second, traffic)
     }
   }
@@ -99,7 +99,7 @@ spec fn gain(moves: [Move], cell: Int) -> Int {
 }
 
 // Every move is decided from how the cells stood as the second began.
-fn Traffic.step(edit self, road: Road, plan: Plan, second: Size, arrivals: [PerHour]) {
+fn Traffic.step(edit self, road: Road, timetable: Timetable, second: Size, arrivals: [PerHour]) {
   require arrivals.size == @waiting.size, road.ways.size == @waiting.size
   proved require second == @waited.size and @fits(road)
   proved require only_feeds_entrances(arrivals, road.ways)
@@ -109,7 +109,7 @@ fn Traffic.step(edit self, road: Road, plan: Plan, second: Size, arrivals: [PerH
   claim @delay_outside.sum() == old @delay_outside.sum() + @waiting.sum()
 
   // Traffic moves just as flow.stet says, and no cell is overfilled.
-  spec scene = Scene { road, plan, second, cells: old @cells }
+  spec scene = Scene { road, timetable, second, cells: old @cells }
   claim every way in road.ways { scene.has_advanced(way, @cells) }
   claim @fits(road)
 
@@ -149,7 +149,7 @@ fn Traffic.step(edit self, road: Road, plan: Plan, second: Size, arrivals: [PerH
 
     moves.clear()
     add_moves(edit moves, before, way)
-    @served[i] += add_crossings(edit moves, before, road, way, plan, second)
+    @served[i] += add_crossings(edit moves, before, road, way, timetable, second)
 
     // Traffic is delayed by each second in which it doesn't move.
     for move in moves { @standing[move.from] -= move.amount }
@@ -235,10 +235,10 @@ fn add_crossings(
   cells: [Size],
   road: Road,
   way: Way,
-  plan: Plan,
+  timetable: Timetable,
   second: Size,
 ) -> Size {
-  spec scene = Scene { road, plan, second, cells }
+  spec scene = Scene { road, timetable, second, cells }
   claim result == scene.total_crossing(way)
   claim every cell: Size {
     gain(moves, cell)
@@ -254,7 +254,7 @@ fn add_crossings(
           + Turn.all[..done].sum(each => scene.gain_by_crossing(way, each, cell))
     }
 
-    if plan.timings[way.intersection].is_green(:vehicles(way.heading, turn), second) {
+    if timetable.sites[way.intersection].is_green(:vehicles(way.heading, turn), second) {
       crossing = cross_stop_line(cells, road, way.bays[Int(turn)])
       prove crossing.amount == scene.crossing(way, turn)
       total += crossing.amount

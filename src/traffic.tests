@@ -1,10 +1,11 @@
 import random
+import ./plan { Plan }
 import ./reader
 import ./road { parts_per_vehicle, way_index }
 import ./samples
 
 fn finish(road: Road, plan: Plan) -> Traffic {
-  run(road, plan, (_, _) => {})
+  run(road, Timetable.of(plan), (_, _) => {})
 }
 
 fn seconds_each(traffic: Traffic, way: Size) -> F64 {
@@ -46,7 +47,7 @@ test "a green light passes nothing once the block beyond it is full" {
   avenue = samples.straight_pair(30, 1800, "0:02")
   plan = samples.simple_plan(avenue, 180, [(0, 160), (150, 14)])
   var served = List<Int>()
-  traffic = run(Road.of(avenue), plan, (_, now) => served.push(now.served[0]))
+  traffic = run(Road.of(avenue), Timetable.of(plan), (_, now) => served.push(now.served[0]))
   expect plan.timings[0].is_green(:vehicles(:eastbound, :through), 119)
   expect served[60] > 0 and served[119] == served[60] and traffic.waiting[0] > 0
 }
@@ -54,9 +55,11 @@ test "a green light passes nothing once the block beyond it is full" {
 test "traffic that can't enter is delayed for as long as it waits" {
   avenue = samples.straight_pair(200, 3600, "0:05")
   var waited = 0
-  traffic = run(Road.of(avenue), samples.simple_plan(avenue, 60, [(0, 34), (20, 34)]), (_, now) => {
-    waited += now.arrived - now.departed - now.cells.sum()
-  })
+  traffic = run(
+    Road.of(avenue),
+    Timetable.of(samples.simple_plan(avenue, 60, [(0, 34), (20, 34)])),
+    (_, now) => { waited += now.arrived - now.departed - now.cells.sum() },
+  )
 
   expect traffic.arrived == 300 * parts_per_vehicle
   expect traffic.waiting.sum() > 200 * parts_per_vehicle
@@ -97,7 +100,7 @@ test "no cell is overfilled, and nothing crosses on red" (seed: u32) {
   road = Road.of(avenue)
   plan = samples.random_plan(edit rng, avenue)
   var previous = Traffic.empty(road)
-  _ = run(road, plan, (second, traffic) => {
+  _ = run(road, Timetable.of(plan), (second, traffic) => {
     for i, way in road.ways {
       expect traffic.cells[way.fork..way.fork + 3].sum() <= way.trunk.shape.holds
       for stretch in [way.trunk, way.bays[0].cells, way.bays[1].cells, way.bays[2].cells] {

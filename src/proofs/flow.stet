@@ -42,8 +42,8 @@ proof fn merging_turns_conflict(
   require a.turns_into(a_turn, next), b.turns_into(b_turn, next), a.heading != b.heading
   claim not (scene.is_green(a, a_turn) and scene.is_green(b, b_turn))
 
-  if scene.plan.timings.get(a.intersection) is some(lights) {
-    timing.conflicts_are_kept_apart(
+  if scene.timetable.sites.get(a.intersection) is some(lights) {
+    greens.conflicts_are_kept_apart(
       lights,
       :vehicles(a.heading, a_turn),
       :vehicles(b.heading, b_turn),
