@@ -4,7 +4,7 @@ import arrays
 import ./compass { Heading, Side, Signal, Turn, conflicts, signal_count }
 import ./timing { Cycle, Green, Needs, Timing }
 
-pub spec fn is_in_cycle(green: Green, cycle: Cycle) -> Bool {
+pub fn is_in_cycle(green: Green, cycle: Cycle) -> Bool {
   0 <= green.start < cycle and 0 <= green.seconds <= cycle
 }
 
@@ -14,6 +14,14 @@ pub type Greens {
   by_signal: [Green; signal_count],
 }
   claim every green in @by_signal { is_in_cycle(green, @cycle) }
+
+pub fn Greens.new(needs: Needs, cycle: Cycle, by_signal: [Green; signal_count]) -> Greens {
+  require every green in by_signal { is_in_cycle(green, cycle) }
+  claim result.needs == needs and result.cycle == cycle
+  claim every signal: Signal { result.green(signal) == by_signal[signal.index()] }
+
+  Greens { needs, cycle, by_signal }
+}
 
 pub fn Greens.of(timing: Timing) -> Greens {
   claim result.shows(timing)

@@ -29,7 +29,7 @@ pub data Needs {
 pub fn Needs.uses(self, heading: Heading, turn: Turn) -> Bool { @is_used[Int(heading)][Int(turn)] }
 
 // How long it takes to cross on foot beside this traffic.
-fn Needs.walk_beside(self, heading: Heading) -> Int {
+pub fn Needs.walk_beside(self, heading: Heading) -> Int {
   if heading.is_on_avenue() { @to_cross_street } else { @to_cross_avenue }
 }
 
