@@ -38,6 +38,13 @@ pub fn Signal.index(self) -> Size {
   }
 }
 
+pub fn Signal.label(self) -> Text {
+  match self {
+    :vehicles(heading, turn) => "{heading.name} {turn.name}"
+    :walkers(side) => "the {side.name} side crosswalk"
+  }
+}
+
 pub fn Heading.is_on_avenue(self) -> Bool { self is :eastbound | :westbound }
 
 pub fn Heading.opposite(self) -> Heading { @after(:left).after(:left) }

@@ -93,21 +93,14 @@ pub fn Fault.signal(self) -> Signal {
 pub fn Fault.describe(self, greens: Greens) -> Text {
   match self {
     :clash(a, b) => {
-      both = "{name(a)} and {name(b)}"
+      both = "{a.label()} and {b.label()}"
       seconds = gap(greens, a, b) else panic("signals that clash both have a green")
       if seconds < 0 { return "{both} are green together" }
       "{both} are {seconds} s apart, but the clearance is {greens.needs.clearance} s"
     }
     :cut_short(signal) => {
       rule = if signal is :walkers(_) { "its crossing time" } else { "min-green" }
-      "{name(signal)} gets {greens.green(signal).seconds} s, but {rule} is {least_seconds(greens, signal)} s"
+      "{signal.label()} gets {greens.green(signal).seconds} s, but {rule} is {least_seconds(greens, signal)} s"
     }
-  }
-}
-
-fn name(signal: Signal) -> Text {
-  match signal {
-    :vehicles(heading, turn) => "{heading.name} {turn.name}"
-    :walkers(side) => "the {side.name} side crosswalk"
   }
 }

@@ -8,6 +8,11 @@ pub fn is_in_cycle(green: Green, cycle: Cycle) -> Bool {
   0 <= green.start < cycle and 0 <= green.seconds <= cycle
 }
 
+// How the office reads a green. One that ends before it starts runs on into the next cycle.
+pub spec fn is_within(second: Int, start: Int, end: Int) -> Bool {
+  if start < end { start <= second < end } else { second >= start or second < end }
+}
+
 pub type Greens {
   pub readonly needs: Needs,
   pub readonly cycle: Cycle,
@@ -45,8 +50,7 @@ pub fn Greens.green(self, signal: Signal) -> Green {
 pub fn Greens.is_green(self, signal: Signal, second: Size) -> Bool {
   claim never panics
 
-  green = @green(signal)
-  (second - green.start).floor_mod(@cycle) < green.seconds
+  @green(signal).covers(second, @cycle)
 }
 
 pub spec fn Greens.is_safe(self) -> Bool {

@@ -2,7 +2,7 @@
 import unicode
 import ./avenue { Avenue, time_text }
 import ./compass { Heading, Side, Signal, Turn }
-import ./greens { Greens }
+import ./greens { Greens, is_within }
 import ./queues { Survey }
 import ./road { Road, Way, parts_per_vehicle, rounded_ratio }
 import ./timetable { Timetable }
@@ -87,13 +87,7 @@ fn green_text(greens: Greens, signal: Signal) -> Text {
 
   green = greens.green(signal)
   if green.seconds == 0 { return "-" }
-  end = (green.start + green.seconds - 1) % greens.cycle + 1
-  "{green.start}-{end} ({green.seconds})"
-}
-
-// How the office reads a green. One that ends before it starts runs on into the next cycle.
-spec fn is_within(second: Int, start: Int, end: Int) -> Bool {
-  if start < end { start <= second < end } else { second >= start or second < end }
+  "{green.start}-{green.end(greens.cycle)} ({green.seconds})"
 }
 
 pub fn delays(avenue: Avenue, road: Road, traffic: Traffic, survey: Survey) -> Text {

@@ -8,6 +8,45 @@ import ./reader
 import ./road { Road }
 import ./timing { Choice, LeftTurn, max_cycle }
 
+pub const mill_and_oak = """
+  lanes 1
+  cycle 60 120
+  times 07:00 07:06 07:12
+
+  intersection Mill Street
+    crossing avenue 12 street 8
+    eastbound   left 10 right 10 arrivals 500 750
+    westbound   left 10
+    northbound  left 20 right 20 arrivals 120 180
+    southbound  arrivals 90 120
+  block 90
+  intersection Oak
+    crossing avenue 12 street 8
+    eastbound   right 10
+    westbound   left 10 arrivals 400 500
+    northbound  left 50 right 50 arrivals 100 150
+    southbound  none
+
+  """
+
+// Safe timings for that avenue, which the search would never make.
+pub const typed_timings = """
+  Read from the controllers on 4 January.
+
+  TIMINGS
+  All the lights share a cycle of 100 s.
+  Intersection Approach Left Through Right Crosswalk Walk
+  Mill Street eastbound 0-8 12-50 12-50 south side 84-96
+    westbound 0-8 12-50 - north side 84-96
+    northbound 54-66 54-66 54-66 east side 84-96
+    southbound - 70-80 (10) - west side 84-96
+  Oak eastbound - 70-20 82-20 south side 70-78
+    westbound 24-30 70-30 24-30 north side 70-20
+    northbound 50-66 - 50-66 east side 34-46
+    southbound - - - west side 34-46
+
+  """
+
 // Two intersections, with traffic only on the avenue and no turns. At 36 km/h a cell is 10 m long.
 pub fn straight_pair(block: Int, hourly: Int, until: Str) -> Avenue {
   reader.read_avenue("""

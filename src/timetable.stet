@@ -14,6 +14,13 @@ pub spec fn Timetable.is_for(self, avenue: Avenue) -> Bool {
     and every i, site in @sites { avenue.asks_for(i, site.needs) }
 }
 
+pub fn Timetable.new(cycle: Cycle, sites: [Greens]) -> Timetable {
+  proved require every site in sites { site.cycle == cycle and site.is_safe() }
+  claim result.cycle == cycle and result.sites == sites
+
+  Timetable { cycle, sites: copy sites }
+}
+
 pub fn Timetable.of(plan: Plan) -> Timetable {
   claim result.cycle == plan.cycle and result.sites.size == plan.timings.size
   claim every i, site in result.sites { site.shows(plan.timings[i]) }

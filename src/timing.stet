@@ -118,6 +118,12 @@ fn nearest_left(needs: Needs, wish: Choice, heading: Heading, half: Int) -> Left
 // A green that comes once in each cycle. It may run on past the cycle's end, into the next.
 pub data Green { start: Int, seconds: Int }
 
+pub fn Green.end(self, cycle: Cycle) -> Int { (@start + @seconds - 1) % cycle + 1 }
+
+pub fn Green.covers(self, second: Size, cycle: Cycle) -> Bool {
+  (second - @start).floor_mod(cycle) < @seconds
+}
+
 // Returns when a signal is green, on the clock that all the intersections share.
 pub fn Timing.green(self, signal: Signal) -> Green {
   claim 0 <= result.start < @cycle and 0 <= result.seconds < @cycle
@@ -129,8 +135,7 @@ pub fn Timing.green(self, signal: Signal) -> Green {
 pub fn Timing.is_green(self, signal: Signal, second: Size) -> Bool {
   claim never panics
 
-  green = @green(signal)
-  (second - green.start).floor_mod(@cycle) < green.seconds
+  @green(signal).covers(second, @cycle)
 }
 
 // These greens are counted from the start of the avenue's half, so none of them wraps around.
