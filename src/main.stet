@@ -1,15 +1,16 @@
 // greenwave FILE
 //
 // Reads an avenue's description, searches for the signal timings with the least delay, and prints
-// them with what they do to the traffic.
+// them with what they do to the traffic. It can also run timings that it's given.
 import cli
 import io
 import system
 import ./avenue { Avenue, TimeOfDay, time_text }
-import ./queues { Survey }
+import ./given
 import ./reader
-import ./report
+import ./report { Origin }
 import ./road { Road }
+import ./run { Run }
 import ./search { Count, Effort, Search }
 import ./timetable { Timetable }
 import ./traffic
@@ -21,43 +22,68 @@ claim before report.timings(shown, timetable) {
 
 // All that the file says arrives in the report's times is waiting, is on the road or has left. And
 // the delay has each second that any of it spent waiting to enter.
-claim before report.summary(road, outcome, _, _) {
+claim before report.summary(road, outcome, _) {
   any reader.read_avenue(_) returned described {
     outcome.arrived == described.arrivals_between(road.start(), road.end())
       and outcome.arrived == outcome.waiting.sum() + outcome.cells.sum() + outcome.departed
   }
 }
 
-claim before report.summary(road, outcome, _, _) {
+claim before report.summary(road, outcome, _) {
   outcome.waited.size == road.end() - road.start()
     and outcome.delay() == outcome.waited.sum() + outcome.delay_on_road.sum()
 }
 
+// A report's figures come from running the very timings that it prints.
+claim before report.whole(_, road, _, shown) {
+  traffic.run(road, shown.timetable, _) returned shown.outcome
+}
+
 // No edit can skip the check that the printed delay is the one that the winner was chosen for.
-claim before report.summary(_, outcome, _, _) {
-  any Search.best_plan(search) returned plan {
-    search.best().delay == outcome.delay()
-      and traffic.run(timetable: Timetable.of(plan)) returned outcome
+claim before report.whole(_, _, origin, shown) {
+  origin is :given
+    or any Search.best_plan(search) returned plan {
+      search.best().delay == shown.outcome.delay() and Timetable.of(plan) returned shown.timetable
+    }
+}
+
+// Given timings are shown just as they were read, and with no search.
+claim before report.whole(_, _, origin, shown) {
+  if origin is :given {
+    given.read_timetable returned shown.timetable and Search.start never called
   }
 }
 
+// If a file's timings are refused, nothing is searched for or run.
+claim before Search.start(_, _, _) { given.read_timetable never failed }
+claim before traffic.run(_, _, _) { given.read_timetable never failed }
+
 // Finds the signal timings that delay an avenue's traffic the least.
 data Options {
-  file: cli.FileOrDash,  // the avenue's description, or - for standard input
-  from: Text?,           // start at this time of day, and not at the file's first
-  to: Text?,             // end at this time of day, and not at the file's last
-  rounds: Count = 100,   // how many rounds to search for
-  plans: Count = 512,    // how many plans to try in each round
-  seed: Int = 1,         // another seed gives another search
-  quiet: Bool,           // don't show progress on standard error
+  file: cli.FileOrDash,      // the avenue's description, or - for standard input
+  from: Text?,               // start at this time of day, and not at the file's first
+  to: Text?,                 // end at this time of day, and not at the file's last
+  timings: cli.FileOrDash?,  // run this saved report's timings, with no search
+  rounds: Count = 100,       // how many rounds to search for
+  plans: Count = 512,        // how many plans to try in each round
+  seed: Int = 1,             // another seed gives another search
+  quiet: Bool,               // don't show progress on standard error
 }
 
 Options is cli.Cli {
-  file as "FILE", from as "--from HH:MM", to as "--to HH:MM", quiet as "-q --quiet"
+  file as "FILE",
+  from as "--from HH:MM",
+  to as "--to HH:MM",
+  timings as "--timings FILE",
+  quiet as "-q --quiet"
 }
 
 fn main() -> u8 {
   options = cli.read<Options>("greenwave") catch e { return cli.report(e) }
+  if [options.file, options.timings].count(file => file?.text() == "-") > 1 {
+    return stop(2, "only one file can be `-`, for standard input")
+  }
+
   bytes = io.reader_or_stdin(options.file.path()).read_all() catch e { return stop(2, "{e}") }
   text = bytes.utf8() else return stop(1, "{options.file.text()} isn't UTF-8 text")
   avenue = reader.read_avenue(text) catch e {
@@ -71,7 +97,15 @@ fn main() -> u8 {
   }
 
   road.narrow(start, end)
-  io.write_stdout(retime(avenue, road, options)) catch e {
+  timings_file = load(options.timings) catch e { return stop(2, "{e}") }
+  var problems = List<Text>()
+  timings = read_given(timings_file, avenue, edit problems)
+  if not problems.is_empty() {
+    for problem in problems { _ = stop(1, problem) }
+    return 1
+  }
+
+  io.write_stdout(make_report(avenue, road, options, timings)) catch e {
     return stop(3, "the output was lost: {e}")
   }
 
@@ -88,7 +122,36 @@ fn chosen_span(options: Options, road: Road) -> (TimeOfDay, TimeOfDay)? {
   if road.start() <= start < end <= road.end() { (start, end) } else { none }
 }
 
-fn retime(avenue: Avenue, road: Road, options: Options) -> Text {
+type GivenFile { name: Text, text: Text }
+
+// Most of a file's text is ignored, so it needn't all be UTF-8.
+fn load(option: cli.FileOrDash?) -> GivenFile? {
+  file = try option
+  GivenFile { name: file.text(), text: io.reader_or_stdin(file.path()).read_all().utf8_lossy() }
+}
+
+// Returns none if there's no file, or if it has problems.
+fn read_given(loaded: GivenFile?, avenue: Avenue, edit problems: List<Text>) -> Timetable? {
+  file = try loaded
+  given.read_timetable(file.text, avenue) catch e {
+    for mistake in e.mistakes {
+      problems.push("{file.name}:{mistake.line}: {mistake.message}")
+    }
+
+    return none
+  }
+}
+
+fn make_report(avenue: Avenue, road: Road, options: Options, timings: Timetable?) -> Text {
+  if timings is some(timetable) {
+    return report.whole(avenue, road, :given, Run.of(road, timetable))
+  }
+
+  (origin, winner) = retime(avenue, road, options)
+  report.whole(avenue, road, origin, winner)
+}
+
+fn retime(avenue: Avenue, road: Road, options: Options) -> (Origin, Run) {
   effort = Effort { rounds: options.rounds, plans_per_round: options.plans, seed: options.seed }
   var search = Search.start(avenue, road, effort)
   first_delay = search.best().delay
@@ -99,18 +162,12 @@ fn retime(avenue: Avenue, road: Road, options: Options) -> Text {
   }
 
   // The lanes only give a total, so the details come from running the winner again by itself.
-  (winner, delay) = (Timetable.of(search.best_plan()), search.best().delay)
-  var survey = Survey.new(road)
-  outcome = traffic.run(road, winner, (second, now) => survey.record(road, second, now))
-  if outcome.delay() != delay { panic("the SIMD lanes and the plain run disagree") }
+  winner = Run.of(road, Timetable.of(search.best_plan()))
+  if winner.outcome.delay() != search.best().delay {
+    panic("the SIMD lanes and the plain run disagree")
+  }
 
-  sections = [
-    report.summary(road, outcome, effort.rounds * effort.plans_per_round, first_delay),
-    report.timings(avenue, winner),
-    report.delays(avenue, road, outcome, survey),
-    survey.chart(avenue, road),
-  ]
-  sections.join("\n")
+  (:searched(effort.rounds * effort.plans_per_round, first_delay), winner)
 }
 
 // Shows the first round, the last, and about ten in between.

@@ -5,17 +5,44 @@ import ./compass { Heading, Side, Signal, Turn }
 import ./greens { Greens, is_within }
 import ./queues { Survey }
 import ./road { Road, Way, parts_per_vehicle, rounded_ratio }
+import ./run { Run }
 import ./timetable { Timetable }
 import ./traffic { Traffic }
 
-pub fn summary(road: Road, traffic: Traffic, plans_tried: Int, first_delay: Int) -> Text {
+// Where a report's timings came from.
+pub type Origin = searched(plans_tried: Int, first_delay: Int) | given
+
+pub fn whole(avenue: Avenue, road: Road, origin: Origin, shown: Run) -> Text {
+  proved require shown.timetable.is_for(avenue)
+
+  sections = [
+    summary(road, shown.outcome, origin),
+    timings(avenue, shown.timetable),
+    delays(avenue, road, shown.outcome, shown.survey),
+    shown.survey.chart(avenue, road),
+  ]
+  sections.join("\n")
+}
+
+fn summary(road: Road, traffic: Traffic, origin: Origin) -> Text {
   span = "{time_text(road.start())} to {time_text(road.end())}"
+  title = match origin {
+    :searched(plans_tried, _) => "Best of {plans_tried.with_noun("plan", "plans")} for {span}"
+    :given => "Given timings for {span}"
+  }
+
+  against = if origin is :searched(_, first_delay) {
+    ", against {hours(first_delay)} after the first round"
+  } else {
+    ""
+  }
+
   on_road = vehicles(traffic.cells.sum())
   waiting = vehicles(traffic.waiting.sum())
 
   """
-    Best of {plans_tried.with_noun("plan", "plans")} for {span}
-    Delay: {hours(traffic.delay())} vehicle-hours, against {hours(first_delay)} after the first round
+    {title}
+    Delay: {hours(traffic.delay())} vehicle-hours{against}
     Vehicles: {vehicles(traffic.arrived)} arrived and {vehicles(traffic.departed)} left
     At the end: {on_road} on the road and {waiting} waiting to enter
 
@@ -90,7 +117,7 @@ fn green_text(greens: Greens, signal: Signal) -> Text {
   "{green.start}-{green.end(greens.cycle)} ({green.seconds})"
 }
 
-pub fn delays(avenue: Avenue, road: Road, traffic: Traffic, survey: Survey) -> Text {
+fn delays(avenue: Avenue, road: Road, traffic: Traffic, survey: Survey) -> Text {
   var rows: List<List<Text>> = [
     [
       "Intersection", "Approach", "Vehicles", "Delay", "Outside", "s/vehicle", "Longest queue",
