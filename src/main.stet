@@ -5,7 +5,7 @@
 import cli
 import io
 import system
-import ./avenue { Avenue, TimeOfDay, time_text }
+import ./avenue { Avenue, Settings, TimeOfDay, time_text }
 import ./given
 import ./reader
 import ./report { Origin }
@@ -22,35 +22,58 @@ claim before report.timings(shown, timetable) {
 
 // All that the file says arrives in the report's times is waiting, is on the road or has left. And
 // the delay has each second that any of it spent waiting to enter.
-claim before report.summary(road, outcome, _) {
+claim before report.summary(road, outcome, _, _) {
   any reader.read_avenue(_) returned described {
     outcome.arrived == described.arrivals_between(road.start(), road.end())
       and outcome.arrived == outcome.waiting.sum() + outcome.cells.sum() + outcome.departed
   }
 }
 
-claim before report.summary(road, outcome, _) {
+claim before report.summary(road, outcome, _, _) {
   outcome.waited.size == road.end() - road.start()
     and outcome.delay() == outcome.waited.sum() + outcome.delay_on_road.sum()
 }
 
 // A report's figures come from running the very timings that it prints.
-claim before report.whole(_, road, _, shown) {
+claim before report.whole(_, road, _, shown, earlier) {
   traffic.run(road, shown.timetable, _) returned shown.outcome
+    and if earlier is some(run) { traffic.run(road, run.timetable, _) returned run.outcome }
 }
 
 // No edit can skip the check that the printed delay is the one that the winner was chosen for.
-claim before report.whole(_, _, origin, shown) {
-  origin is :given
-    or any Search.best_plan(search) returned plan {
+claim before report.whole(_, _, origin, shown, _) {
+  if origin is :searched(_, _) {
+    any Search.best_plan(search) returned plan {
       search.best().delay == shown.outcome.delay() and Timetable.of(plan) returned shown.timetable
     }
+  }
 }
 
-// Given timings are shown just as they were read, and with no search.
-claim before report.whole(_, _, origin, shown) {
-  if origin is :given {
-    given.read_timetable returned shown.timetable and Search.start never called
+// Given timings are run and shown just as they were read, and `--timings` makes no search.
+claim before report.whole(_, _, origin, shown, earlier) {
+  (origin is :searched(_, _) or given.read_timetable returned shown.timetable)
+    and (if earlier is some(run) { given.read_timetable returned run.timetable })
+    and if origin is :given { Search.start never called }
+}
+
+// The search never replaces timings that could be kept with ones that have as much delay or more.
+claim before report.whole(described, _, origin, shown, earlier) {
+  if origin is :searched(_, _) and earlier is some(run) {
+    shown.outcome.delay() < run.outcome.delay()
+      or run.timetable.cycle < described.settings.shortest_cycle
+      or run.timetable.cycle > described.settings.longest_cycle
+  }
+}
+
+// Timings are only kept if their cycle is allowed, and the search's best was no better.
+claim before report.whole(described, _, origin, shown, earlier) {
+  if origin is :kept {
+    earlier is some(run)
+      and shown.timetable == run.timetable
+      and described.settings.shortest_cycle
+        <= run.timetable.cycle
+        <= described.settings.longest_cycle
+      and any Search.best_plan(search) returned _ { shown.outcome.delay() <= search.best().delay }
   }
 }
 
@@ -64,6 +87,7 @@ data Options {
   from: Text?,               // start at this time of day, and not at the file's first
   to: Text?,                 // end at this time of day, and not at the file's last
   timings: cli.FileOrDash?,  // run this saved report's timings, with no search
+  before: cli.FileOrDash?,   // compare with this saved report's timings
   rounds: Count = 100,       // how many rounds to search for
   plans: Count = 512,        // how many plans to try in each round
   seed: Int = 1,             // another seed gives another search
@@ -75,12 +99,13 @@ Options is cli.Cli {
   from as "--from HH:MM",
   to as "--to HH:MM",
   timings as "--timings FILE",
+  before as "--before FILE",
   quiet as "-q --quiet"
 }
 
 fn main() -> u8 {
   options = cli.read<Options>("greenwave") catch e { return cli.report(e) }
-  if [options.file, options.timings].count(file => file?.text() == "-") > 1 {
+  if [options.file, options.timings, options.before].count(file => file?.text() == "-") > 1 {
     return stop(2, "only one file can be `-`, for standard input")
   }
 
@@ -98,14 +123,16 @@ fn main() -> u8 {
 
   road.narrow(start, end)
   timings_file = load(options.timings) catch e { return stop(2, "{e}") }
+  before_file = load(options.before) catch e { return stop(2, "{e}") }
   var problems = List<Text>()
   timings = read_given(timings_file, avenue, edit problems)
+  before = read_given(before_file, avenue, edit problems)
   if not problems.is_empty() {
     for problem in problems { _ = stop(1, problem) }
     return 1
   }
 
-  io.write_stdout(make_report(avenue, road, options, timings)) catch e {
+  io.write_stdout(make_report(avenue, road, options, timings, before)) catch e {
     return stop(3, "the output was lost: {e}")
   }
 
@@ -142,13 +169,31 @@ fn read_given(loaded: GivenFile?, avenue: Avenue, edit problems: List<Text>) -> 
   }
 }
 
-fn make_report(avenue: Avenue, road: Road, options: Options, timings: Timetable?) -> Text {
+fn make_report(
+  avenue: Avenue,
+  road: Road,
+  options: Options,
+  timings: Timetable?,
+  before: Timetable?,
+) -> Text {
+  earlier = before.map(timetable => Run.of(road, timetable))
   if timings is some(timetable) {
-    return report.whole(avenue, road, :given, Run.of(road, timetable))
+    return report.whole(avenue, road, :given, Run.of(road, timetable), earlier)
   }
 
   (origin, winner) = retime(avenue, road, options)
-  report.whole(avenue, road, origin, winner)
+  if earlier is some(run) and is_kept(avenue.settings, run, winner) {
+    return report.whole(avenue, road, :kept, run, earlier)
+  }
+
+  report.whole(avenue, road, origin, winner, earlier)
+}
+
+// This goes by the office's own range, since timings that were typed by hand may fit in a shorter
+// cycle than any that the search can make.
+fn is_kept(settings: Settings, earlier: Run, winner: Run) -> Bool {
+  settings.shortest_cycle <= earlier.timetable.cycle <= settings.longest_cycle
+    and earlier.outcome.delay() <= winner.outcome.delay()
 }
 
 fn retime(avenue: Avenue, road: Road, options: Options) -> (Origin, Run) {

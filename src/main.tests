@@ -150,3 +150,146 @@ test "timings that can't be used have their messages and exit codes" with scenar
     }
   })
 }
+
+const retimed_report: [u8] = embed "../test/retimed.out"
+const kept_report: [u8] = embed "../test/kept.out"
+const out_of_range_report: [u8] = embed "../test/out-of-range.out"
+const compared_report: [u8] = embed "../test/compared.out"
+
+fn search_against(file: Str) -> CommandResult {
+  run_command("avenue.txt --before {file} -q --rounds 20 --plans 64")
+}
+
+test "the search's best is compared with the timings before" with scenarios {
+  set_time_limit(120s)
+  with_timings(() => {
+    expect search_against("today.txt") == CommandResult { stdout: retimed_report.utf8_lossy() }
+  })
+}
+
+test "timings are kept if the search only matches them" with scenarios {
+  set_time_limit(120s)
+  with_timings(() => {
+    expect search_against("report.txt") == CommandResult { stdout: kept_report.utf8_lossy() }
+  })
+}
+
+test "better timings aren't kept if their cycle is outside the range" with scenarios {
+  set_time_limit(120s)
+  with_timings(() => {
+    write_file("avenue.txt", mill_and_oak.replace("cycle 60 120", "cycle 170 180"))
+    expect search_against("report.txt")
+      == CommandResult { stdout: out_of_range_report.utf8_lossy() }
+  })
+}
+
+// With no traffic, every plan ties. The search can't fit this avenue in less than 46 s.
+test "the range for keeping is the office's own, with both its ends" with scenarios {
+  empty = """
+    times 7:00 7:01
+    intersection Corner
+      crossing avenue 10 street 10
+      eastbound right 100 arrivals 0
+      westbound none
+      northbound right 100 arrivals 0
+      southbound none
+    """
+  with_timings(() => {
+    write_file(
+      "today.txt",
+      """
+        TIMINGS
+        All the lights share a cycle of 30 s
+        Intersection
+        Corner eastbound - - 0-10 south side 14-24
+        westbound - - - north side 14-24
+        northbound - - 0-10 east side 14-24
+        southbound - - - west side 14-24
+        """,
+    )
+    for (range, title) in [
+      ("29 60", "Timings kept"),
+      ("30 60", "Timings kept"),
+      ("31 60", "Best of"),
+    ] {
+      write_file("avenue.txt", "cycle {range}\n{empty}")
+      expect run_command("avenue.txt --before today.txt --rounds 1 --plans 1").stdout
+        .starts_with(title)
+    }
+
+    write_file(
+      "today.txt",
+      run_command("- --rounds 1 --plans 1", input: "cycle 60 60\n{empty}").stdout,
+    )
+    for (range, title) in [("30 60", "Timings kept"), ("30 59", "Best of")] {
+      write_file("avenue.txt", "cycle {range}\n{empty}")
+      expect run_command("avenue.txt --before today.txt --rounds 1 --plans 1").stdout
+        .starts_with(title)
+    }
+  })
+}
+
+test "a kept report is all for the timings before, and the search is the usual one" with scenarios {
+  with_timings(() => {
+    kept = run_command("avenue.txt --before report.txt --rounds 2 --plans 2")
+    expect kept.stderr == run_command("avenue.txt --rounds 2 --plans 2").stderr
+    expect kept.stdout == kept_report.utf8_lossy()
+    expect run_command("avenue.txt --timings -", input: kept.stdout)
+      == run_command("avenue.txt --timings report.txt")
+  })
+}
+
+test "two files are compared, and the report is for --timings even if it's worse" with scenarios {
+  with_timings(() => {
+    write_file("avenue.txt", mill_and_oak.replace("cycle 60 120", "cycle 60 90"))
+    write_file("edited.txt", typed_timings.replace("24-30 north side 70-20", "- north side 0-100"))
+    expect run_command("avenue.txt --timings edited.txt --before report.txt")
+      == CommandResult { stdout: compared_report.utf8_lossy() }
+  })
+}
+
+const unsafe_timings = """
+  Read from the controllers on 4 January.
+
+  TIMINGS
+  All the lights share a cycle of 100 s.
+  Intersection Approach Left Through Right Crosswalk Walk
+  Mill Street eastbound 0-8 12-50 12-50 south side 84-96
+    westbound 0-8 12-50 - north side 84-96
+    northbound 54-66 54-66 54-66 east side 84-95
+    southbound - 70-80 (10) - west side 84-96
+  Oak eastbound - 2-52 14-52 south side 2-10
+    westbound 56-62 2-62 - north side 2-62
+    northbound 82-99 - 82-98 east side 66-78
+    southbound - - - west side 66-78
+
+  """
+
+test "timings before are checked ahead of any search, and both files' problems are listed"
+    with scenarios {
+  with_timings(() => {
+    write_file("today.txt", unsafe_timings)
+    faults = """
+      greenwave: today.txt:8: Mill Street: the east side crosswalk gets 11 s, but its crossing time is 12 s
+      greenwave: today.txt:10: Oak: eastbound through and northbound left are 3 s apart, but the clearance is 4 s
+      greenwave: today.txt:10: Oak: the south side crosswalk and northbound left are 3 s apart, but the clearance is 4 s
+      greenwave: today.txt:11: Oak: westbound through and northbound left are 3 s apart, but the clearance is 4 s
+
+      """
+    expect run_command("avenue.txt --before today.txt")
+      == CommandResult { exit_code: 1, stderr: faults }
+    expect run_command("avenue.txt --before today.txt --timings avenue.txt") == CommandResult {
+      exit_code: 1,
+      stderr: "greenwave: avenue.txt:1: no line is just `TIMINGS`\n{faults}",
+    }
+
+    for files in [
+      "avenue.txt --timings today.txt --before x",
+      "- --before -",
+      "avenue.txt --timings - --before -",
+    ] {
+      result = run_command(files, input: mill_and_oak)
+      expect result.exit_code == 2 and result.stdout.is_empty()
+    }
+  })
+}

@@ -9,29 +9,35 @@ import ./run { Run }
 import ./timetable { Timetable }
 import ./traffic { Traffic }
 
-// Where a report's timings came from.
-pub type Origin = searched(plans_tried: Int, first_delay: Int) | given
+const vehicle_hour = parts_per_vehicle * 3600
 
-pub fn whole(avenue: Avenue, road: Road, origin: Origin, shown: Run) -> Text {
+// Where a report's timings came from.
+pub type Origin = searched(plans_tried: Int, first_delay: Int) | given | kept
+
+pub fn whole(avenue: Avenue, road: Road, origin: Origin, shown: Run, earlier: Run?) -> Text {
   proved require shown.timetable.is_for(avenue)
 
-  sections = [
-    summary(road, shown.outcome, origin),
+  var sections: List<Text> = [
+    summary(road, shown.outcome, origin, earlier?.outcome.delay()),
     timings(avenue, shown.timetable),
     delays(avenue, road, shown.outcome, shown.survey),
-    shown.survey.chart(avenue, road),
   ]
+  if earlier is some(run) { sections.push(before_and_after(avenue, road, run, shown)) }
+  sections.push(shown.survey.chart(avenue, road))
   sections.join("\n")
 }
 
-fn summary(road: Road, traffic: Traffic, origin: Origin) -> Text {
+fn summary(road: Road, traffic: Traffic, origin: Origin, delay_before: Int?) -> Text {
   span = "{time_text(road.start())} to {time_text(road.end())}"
   title = match origin {
     :searched(plans_tried, _) => "Best of {plans_tried.with_noun("plan", "plans")} for {span}"
     :given => "Given timings for {span}"
+    :kept => "Timings kept for {span}: the search found none better"
   }
 
-  against = if origin is :searched(_, first_delay) {
+  against = if delay_before is some(delay) {
+    ", against {hours(delay)} before"
+  } else if origin is :searched(_, first_delay) {
     ", against {hours(first_delay)} after the first round"
   } else {
     ""
@@ -129,7 +135,7 @@ fn delays(avenue: Avenue, road: Road, traffic: Traffic, survey: Survey) -> Text 
     came = traffic.served[i]
       + traffic.waiting[i]
       + traffic.cells[way.trunk.first..=way.last_cell()].sum()
-    delay = traffic.delay_outside[i] + traffic.delay_on_road[i]
+    delay = delay_at(traffic, i)
     rows.push([
       avenue.intersections[way.intersection].name,
       way.heading.name,
@@ -137,8 +143,8 @@ fn delays(avenue: Avenue, road: Road, traffic: Traffic, survey: Survey) -> Text 
       hours(delay),
       if way.is_entrance { hours(traffic.delay_outside[i]) } else { "-" },
       if came > 0 { tenths(delay, came) } else { "-" },
-      "{survey.longest_meters(i).with_commas()} m",
-      if way.is_entrance { "-" } else { "{survey.seconds_backed_up(i).with_commas()} s" },
+      longest_queue(survey, i),
+      time_backed_up(survey, i, way),
     ])
   }
 
@@ -160,7 +166,58 @@ fn delays(avenue: Avenue, road: Road, traffic: Traffic, survey: Survey) -> Text 
     """
 }
 
-pub fn hours(delay: Int) -> Text { tenths(delay, parts_per_vehicle * 3600) }
+fn before_and_after(avenue: Avenue, road: Road, before: Run, after: Run) -> Text {
+  var rows: List<List<Text>> = [
+    [
+      "Intersection", "Approach", "Before", "After", "Change", "Queue before", "Queue after",
+      "Backed up before", "Backed up after",
+    ],
+  ]
+  for i, way in road.ways {
+    if not way.has_traffic() { continue }
+    (was, now) = (delay_at(before.outcome, i), delay_at(after.outcome, i))
+    rows.push([
+      avenue.intersections[way.intersection].name,
+      way.heading.name,
+      hours(was),
+      hours(now),
+      change(was, now),
+      longest_queue(before.survey, i),
+      longest_queue(after.survey, i),
+      time_backed_up(before.survey, i, way),
+      time_backed_up(after.survey, i, way),
+    ])
+  }
+
+  (was, now) = (before.outcome.delay(), after.outcome.delay())
+  rows.push(["Whole avenue", "", hours(was), hours(now), change(was, now)])
+
+  """
+    BEFORE AND AFTER
+    Delay is in vehicle-hours, and each queue is the longest.
+
+    {unicode.format_table(rows, [:left, :left, :right, :right, :right, :right, :right, :right, :right])}
+    """
+}
+
+fn delay_at(traffic: Traffic, i: Size) -> Int {
+  traffic.delay_outside[i] + traffic.delay_on_road[i]
+}
+
+fn longest_queue(survey: Survey, i: Size) -> Text { "{survey.longest_meters(i).with_commas()} m" }
+
+fn time_backed_up(survey: Survey, i: Size, way: Way) -> Text {
+  if way.is_entrance { "-" } else { "{survey.seconds_backed_up(i).with_commas()} s" }
+}
+
+// Both delays are rounded first, so that a row adds up as it's printed.
+fn change(before: Int, after: Int) -> Text {
+  n = rounded_ratio(10 * after, vehicle_hour) - rounded_ratio(10 * before, vehicle_hour)
+  sign = if n > 0 { "+" } else if n < 0 { "-" } else { "" }
+  "{sign}{tenths(n.abs(), 10)}"
+}
+
+pub fn hours(delay: Int) -> Text { tenths(delay, vehicle_hour) }
 
 fn vehicles(parts: Int) -> Text { tenths(parts, parts_per_vehicle) }
 

@@ -49,3 +49,12 @@ test tenths {
   149, 100       => "1.5"
   1_999_995, 100 => "20,000.0"
 }
+
+test "a change is the printed after less the printed before" {
+  hundredth = vehicle_hour / 100
+  expect change(14 * hundredth, 15 * hundredth) == "+0.1"
+  expect change(15 * hundredth, 24 * hundredth) == "0.0"
+  expect change(24 * hundredth, 15 * hundredth) == "0.0"
+  expect change(25 * hundredth, 0) == "-0.3"
+  expect change(1200 * vehicle_hour, vehicle_hour) == "-1,199.0"
+}
