@@ -31,6 +31,9 @@ pub const signals: [Signal; signal_count] = [
 
 pub fn Signal.index(self) -> Size {
   claim result < signal_count and signals[result] == self
+  claim every i in 0..signal_count {
+    if signals[i] == self { i == result }
+  }
 
   match self {
     :vehicles(heading, turn) => 4 * Int(heading) + Int(turn)

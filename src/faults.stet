@@ -5,45 +5,100 @@ import ./greens { Greens }
 // A clash's signals are in the order of a report.
 pub type Fault = clash(Signal, Signal) | cut_short(Signal)
 
+spec fn is_fault(greens: Greens, fault: Fault) -> Bool {
+  match fault {
+    :clash(a, b) => a.index() < b.index() and (greens.clashes(a, b) or greens.clashes(b, a))
+    :cut_short(signal) => greens.is_cut_short(signal)
+  }
+}
+
 pub fn find(greens: Greens) -> List<Fault> {
   // Every fault is listed, and nothing else is.
-  claim every signal: Signal {
-    result.has(:cut_short(signal)) == greens.is_cut_short(signal)
-  }
-
-  claim every a: Signal {
-    every b: Signal {
-      result.has(:clash(a, b))
-        == (a.index() < b.index() and (greens.clashes(a, b) or greens.clashes(b, a)))
-    }
-  }
-
+  claim every fault: Fault { result.has(fault) == is_fault(greens, fault) }
   claim result.is_empty() == greens.is_safe()
 
-  candidates.filter(fault => is_present(greens, fault))
-}
+  var found = List<Fault>()
+  for i in 0..signal_count {
+    invariant every fault: Fault {
+      found.has(fault) == (is_fault(greens, fault) and fault.signal().index() < i)
+    }
 
-const candidates: List<Fault> = list_candidates()
-
-fn list_candidates() -> List<Fault> {
-  var all = List<Fault>()
-  for i, signal in signals {
-    all.push(:cut_short(signal))
-    for other in signals[i + 1..] { all.push(:clash(signal, other)) }
+    found.append(faults_of(greens, signals[i]))
   }
 
-  all
+  proof safe_means_no_fault(greens)
+  prove if not found.is_empty() { found.has(found[0]) }
+  found
 }
 
-fn is_present(greens: Greens, fault: Fault) -> Bool {
-  match fault {
-    :clash(a, b) =>
-      paths_meet(a, b) and gap(greens, a, b) is some(seconds) and seconds < greens.needs.clearance
-    :cut_short(signal) => {
-      seconds = greens.green(signal).seconds
-      may_stay_red = signal is :vehicles(heading, turn) and not greens.needs.uses(heading, turn)
-      seconds < least_seconds(greens, signal) and not (seconds == 0 and may_stay_red)
+proof fn safe_means_no_fault(greens: Greens) {
+  claim greens.is_safe() == every fault: Fault { not is_fault(greens, fault) }
+
+  prove every signal: Signal {
+    is_fault(greens, :cut_short(signal)) == greens.is_cut_short(signal)
+  }
+
+  prove every a: Signal {
+    every b: Signal {
+      if greens.clashes(a, b) {
+        is_fault(greens, :clash(a, b)) or is_fault(greens, :clash(b, a))
+      }
     }
+  }
+}
+
+fn faults_of(greens: Greens, signal: Signal) -> List<Fault> {
+  claim every fault: Fault {
+    result.has(fault) == (is_fault(greens, fault) and fault.signal() == signal)
+  }
+
+  var found = List<Fault>()
+  if is_too_short(greens, signal) { found.push(:cut_short(signal)) }
+  for i in signal.index() + 1..signal_count {
+    invariant every fault: Fault {
+      found.has(fault)
+        == (is_fault(greens, fault)
+          and fault.signal() == signal
+          and (fault is not :clash(_, other) or other.index() < i))
+    }
+
+    if are_too_close(greens, signal, signals[i]) { found.push(:clash(signal, signals[i])) }
+  }
+
+  found
+}
+
+fn is_too_short(greens: Greens, signal: Signal) -> Bool {
+  claim result == greens.is_cut_short(signal)
+
+  seconds = greens.green(signal).seconds
+  may_stay_red = signal is :vehicles(heading, turn) and not greens.needs.uses(heading, turn)
+  seconds < least_seconds(greens, signal) and not (seconds == 0 and may_stay_red)
+}
+
+fn are_too_close(greens: Greens, a: Signal, b: Signal) -> Bool {
+  claim result == (greens.clashes(a, b) or greens.clashes(b, a))
+
+  proof first_clash(greens, a, b)
+  proof first_clash(greens, b, a)
+  paths_meet(a, b) and gap(greens, a, b) is some(seconds) and seconds < greens.needs.clearance
+}
+
+// If b starts too soon after a does, they clash at b's first second and at a's latest before it.
+proof fn first_clash(greens: Greens, a: Signal, b: Signal) {
+  (first, second) = (greens.green(a), greens.green(b))
+  ahead = (second.start - first.start).floor_mod(greens.cycle)
+
+  claim if compass.conflicts(a, b)
+      and first.seconds > 0
+      and second.seconds > 0
+      and ahead - first.seconds < greens.needs.clearance {
+    greens.clashes(a, b)
+  }
+
+  if first.seconds > 0 and second.seconds > 0 {
+    prove greens.is_green(a, first.start + min(ahead, first.seconds - 1))
+    prove greens.is_green(b, first.start + ahead)
   }
 }
 

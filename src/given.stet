@@ -13,7 +13,7 @@ const digits = ascii_set("0123456789")
 const letters = ascii_set_where(c => c is 'a'..='z')
 
 // Either the first mistake in how they're written, or all that's unsafe about them.
-pub data Refusal { mistakes: List<Mistake> }
+pub data Refusal { mistakes: List<Mistake> } where mistakes.size > 0
 
 pub fn read_timetable(text: Str, avenue: Avenue) -> Timetable {
   claim if succeeds { result.is_for(avenue) }
@@ -21,6 +21,8 @@ pub fn read_timetable(text: Str, avenue: Avenue) -> Timetable {
   written = read_section(text.lines(), avenue) catch e { fail Refusal { mistakes: [e] } }
   var mistakes = List<Mistake>()
   for i, site in written.sites {
+    invariant mistakes.is_empty() == every done in written.sites[..i] { done.is_safe() }
+
     for fault in faults.find(site) {
       mistakes.push(Mistake {
         line: written.first_line + 4 * i + fault.signal().index() / 4,
@@ -37,6 +39,12 @@ pub fn read_timetable(text: Str, avenue: Avenue) -> Timetable {
 type Section { cycle: Cycle, sites: List<Greens>, first_line: Int }
 
 fn read_section(lines: [Str], avenue: Avenue) -> Section {
+  claim if succeeds {
+    result.sites.size == avenue.intersections.size and every i, site in result.sites {
+      site.cycle == result.cycle and avenue.asks_for(i, site.needs)
+    }
+  }
+
   title = lines.find_where(line => line.trim() == "TIMINGS")
     else fail Mistake { line: 1, message: "no line is just `TIMINGS`" }
   cycle = read_cycle(lines.get(title + 1) else "") else fail mistake(

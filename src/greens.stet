@@ -63,6 +63,10 @@ pub spec fn Greens.is_safe(self) -> Bool {
 
 // Whether two signals conflict, and the second is ever green with the first or in its clearance.
 pub spec fn Greens.clashes(self, a: Signal, b: Signal) -> Bool {
+  opaque
+
+  claim if result { a != b }
+
   conflicts(a, b) and any now: Size {
     any later: Size {
       now <= later <= now + @needs.clearance and @is_green(a, now) and @is_green(b, later)
@@ -84,6 +88,27 @@ pub spec fn Greens.is_cut_short(self, signal: Signal) -> Bool {
 pub proof fn a_timing_is_safe(greens: Greens, timing: Timing) {
   require greens.shows(timing)
   claim greens.is_safe()
+
+  prove every a: Signal {
+    every b: Signal { not greens.clashes(a, b) }
+  } by {
+    no_clash(greens, timing, a, b)
+  }
+}
+
+proof fn no_clash(greens: Greens, chosen: Timing, a: Signal, b: Signal) {
+  require greens.shows(chosen)
+  claim not greens.clashes(a, b)
+
+  prove every now: Size {
+    every later: Size {
+      if conflicts(a, b) and now <= later <= now + chosen.needs.clearance {
+        not (greens.is_green(a, now) and greens.is_green(b, later))
+      }
+    }
+  } by {
+    timing.conflicts_are_kept_apart(chosen, a, b, now, later)
+  }
 }
 
 // Conflicting signals are never green together, and nor is one green until the other has been red

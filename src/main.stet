@@ -44,8 +44,15 @@ claim before report.whole(_, road, _, shown, earlier) {
 claim before report.whole(_, _, origin, shown, _) {
   if origin is :searched(_, _) {
     any Search.best_plan(search) returned plan {
-      search.best().delay == shown.outcome.delay() and Timetable.of(plan) returned shown.timetable
+      search.best().delay == shown.delay and Timetable.of(plan) returned shown.timetable
     }
+  }
+}
+
+// That check is also made if the winner goes on to lose to the timings before.
+claim before is_kept(_, _, winner) {
+  any Search.best_plan(search) returned plan {
+    search.best().delay == winner.delay and Timetable.of(plan) returned winner.timetable
   }
 }
 
@@ -59,7 +66,7 @@ claim before report.whole(_, _, origin, shown, earlier) {
 // The search never replaces timings that could be kept with ones that have as much delay or more.
 claim before report.whole(described, _, origin, shown, earlier) {
   if origin is :searched(_, _) and earlier is some(run) {
-    shown.outcome.delay() < run.outcome.delay()
+    shown.delay < run.delay
       or run.timetable.cycle < described.settings.shortest_cycle
       or run.timetable.cycle > described.settings.longest_cycle
   }
@@ -73,7 +80,7 @@ claim before report.whole(described, _, origin, shown, earlier) {
       and described.settings.shortest_cycle
         <= run.timetable.cycle
         <= described.settings.longest_cycle
-      and any Search.best_plan(search) returned _ { shown.outcome.delay() <= search.best().delay }
+      and any Search.best_plan(search) returned _ { shown.delay <= search.best().delay }
   }
 }
 
@@ -159,6 +166,13 @@ fn load(option: cli.FileOrDash?) -> GivenFile? {
 
 // Returns none if there's no file, or if it has problems.
 fn read_given(loaded: GivenFile?, avenue: Avenue, edit problems: List<Text>) -> Timetable? {
+  claim if result is some(timetable) {
+    timetable.is_for(avenue) and given.read_timetable returned timetable
+  }
+
+  claim problems.size >= old problems.size
+  claim if given.read_timetable failed { problems.size > 0 }
+
   file = try loaded
   given.read_timetable(file.text, avenue) catch e {
     for mistake in e.mistakes {
@@ -176,6 +190,9 @@ fn make_report(
   timings: Timetable?,
   before: Timetable?,
 ) -> Text {
+  proved require if timings is some(timetable) { timetable.is_for(avenue) }
+  proved require if before is some(timetable) { timetable.is_for(avenue) }
+
   earlier = before.map(timetable => Run.of(road, timetable))
   if timings is some(timetable) {
     return report.whole(avenue, road, :given, Run.of(road, timetable), earlier)
@@ -193,7 +210,7 @@ fn make_report(
 // cycle than any that the search can make.
 fn is_kept(settings: Settings, earlier: Run, winner: Run) -> Bool {
   settings.shortest_cycle <= earlier.timetable.cycle <= settings.longest_cycle
-    and earlier.outcome.delay() <= winner.outcome.delay()
+    and earlier.delay <= winner.delay
 }
 
 fn retime(avenue: Avenue, road: Road, options: Options) -> (Origin, Run) {
@@ -208,9 +225,7 @@ fn retime(avenue: Avenue, road: Road, options: Options) -> (Origin, Run) {
 
   // The lanes only give a total, so the details come from running the winner again by itself.
   winner = Run.of(road, Timetable.of(search.best_plan()))
-  if winner.outcome.delay() != search.best().delay {
-    panic("the SIMD lanes and the plain run disagree")
-  }
+  if winner.delay != search.best().delay { panic("the SIMD lanes and the plain run disagree") }
 
   (:searched(effort.rounds * effort.plans_per_round, first_delay), winner)
 }

@@ -16,9 +16,15 @@ pub type Origin = searched(plans_tried: Int, first_delay: Int) | given | kept
 
 pub fn whole(avenue: Avenue, road: Road, origin: Origin, shown: Run, earlier: Run?) -> Text {
   proved require shown.timetable.is_for(avenue)
+  proved require if earlier is some(run) { run.timetable.is_for(avenue) }
+
+  // The timings and their figures are from the same run, and never from the one before.
+  claim before summary(_, traffic, _, _) { identical(traffic, shown.outcome) }
+  claim before timings(_, timetable) { timetable == shown.timetable }
+  claim before delays(_, _, traffic, _) { identical(traffic, shown.outcome) }
 
   var sections: List<Text> = [
-    summary(road, shown.outcome, origin, earlier?.outcome.delay()),
+    summary(road, shown.outcome, origin, earlier?.delay),
     timings(avenue, shown.timetable),
     delays(avenue, road, shown.outcome, shown.survey),
   ]
@@ -189,7 +195,7 @@ fn before_and_after(avenue: Avenue, road: Road, before: Run, after: Run) -> Text
     ])
   }
 
-  (was, now) = (before.outcome.delay(), after.outcome.delay())
+  (was, now) = (before.delay, after.delay)
   rows.push(["Whole avenue", "", hours(was), hours(now), change(was, now)])
 
   """

@@ -8,10 +8,12 @@ pub type Run {
   pub readonly timetable: Timetable,
   pub readonly outcome: Traffic,
   pub readonly survey: Survey,
+  pub readonly delay: Int,
 }
+  claim @delay == @outcome.delay()
 
 pub fn Run.of(road: Road, timetable: Timetable) -> Run {
   var survey = Survey.new(road)
   outcome = traffic.run(road, timetable, (second, now) => survey.record(road, second, now))
-  Run { timetable, outcome, survey }
+  Run { timetable, outcome, survey, delay: outcome.delay() }
 }

@@ -25,5 +25,10 @@ pub fn Timetable.of(plan: Plan) -> Timetable {
   claim result.cycle == plan.cycle and result.sites.size == plan.timings.size
   claim every i, site in result.sites { site.shows(plan.timings[i]) }
 
-  Timetable { cycle: plan.cycle, sites: plan.timings.map(timing => Greens.of(timing)) }
+  sites = plan.timings.map(timing => Greens.of(timing))
+  prove every i, site in sites { site.is_safe() } by {
+    greens.a_timing_is_safe(site, plan.timings[i])
+  }
+
+  Timetable { cycle: plan.cycle, sites }
 }
