@@ -43,9 +43,6 @@
 - An avenue whose crossings don't fit in the longest cycle is refused.
 - The report's count of plans includes any repeats, though a repeat isn't run again.
 - The same file, options and seed always give the same report.
-- Given timings are unsafe if conflicting signals are less than the clearance apart, a crosswalk is
-  short of its crossing time, or a movement is short of `min-green` and isn't a `-` with no share.
-  Any others are run, even if the search would never make them.
 - A green for a movement with no share conflicts like any other.
 - Every fault is listed, with one line for each pair of signals, at the row of the first of them. A
   file with any other mistake gets just its first. If both files are wrong, both are reported.

@@ -27,3 +27,9 @@ describe | "$PROGRAM" - --rounds 2 --plans 64 --quiet > out
 # There are 14 entrances, and each gets 40,000 vehicles an hour.
 grep -q '^Vehicles: 13,440,000.0 arrived' out
 grep -q 'XXXXXXXXXX' out
+
+# That report reads back, and compares as equal with itself.
+describe | "$PROGRAM" - --timings out --before out > again
+grep -q '^Whole avenue .* 0\.0$' again
+sed '1,2d' out > expected
+sed '1,2d; /^BEFORE AND AFTER$/,/^QUEUES$/{/^QUEUES$/!d;}' again | cmp expected -

@@ -22,6 +22,11 @@ mv out first
 expect_exit 0 "$PROGRAM" harbor.txt --rounds 3 --plans 100
 cmp first out
 
+expect_exit 0 "$PROGRAM" harbor.txt --timings "$(dirname "$0")/../examples/harbor-today.txt"
+grep -qx 'Delay: 613.6 vehicle-hours' out
+
 printf '\377' > binary
 expect_exit 1 "$PROGRAM" binary
 expect_exit 2 "$PROGRAM" missing
+expect_exit 1 "$PROGRAM" harbor.txt --timings binary
+expect_exit 2 "$PROGRAM" harbor.txt --before missing
