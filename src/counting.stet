@@ -89,7 +89,6 @@ pub proof fn a_roomy_bay_takes_all(bay: BayLane, after: [Int], most_joining: Int
   }
 
   prove every n in 1..length { in_bay(after, n) <= n * each_cell } by {
-    prove in_bay(bay.cells, n - 1) <= (n - 1) * each_cell
     space_falls_slowly(bay.shape, each_cell, bay.cells[n + 1])
   }
 }

@@ -42,6 +42,7 @@ proof fn merging_turns_conflict(
   require a.turns_into(a_turn, next), b.turns_into(b_turn, next), a.heading != b.heading
   claim not (scene.is_green(a, a_turn) and scene.is_green(b, b_turn))
 
+  // Two turns into the same block conflict, and every timetable keeps conflicts apart.
   if scene.timetable.sites.get(a.intersection) is some(lights) {
     greens.conflicts_are_kept_apart(
       lights,
