@@ -1,6 +1,5 @@
 // The greens at one intersection, as a report shows them. Unlike a Timing, they may be in any
 // order, and they may be unsafe.
-import arrays
 import ./compass { Heading, Side, Signal, Turn, conflicts, signal_count }
 import ./timing { Cycle, Green, Needs, Timing }
 
@@ -31,7 +30,14 @@ pub fn Greens.new(needs: Needs, cycle: Cycle, by_signal: [Green; signal_count]) 
 pub fn Greens.of(timing: Timing) -> Greens {
   claim result.shows(timing)
 
-  by_signal = arrays.map(compass.signals, signal => timing.green(signal))
+  var by_signal = [Green { start: 0, seconds: 0 }; signal_count]
+  for i in 0..signal_count {
+    invariant every done in 0..i { by_signal[done] == timing.green(compass.signals[done]) }
+    invariant every green in by_signal { is_in_cycle(green, timing.cycle) }
+
+    by_signal[i] = timing.green(compass.signals[i])
+  }
+
   Greens { needs: timing.needs, cycle: timing.cycle, by_signal }
 }
 
