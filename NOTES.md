@@ -1,17 +1,15 @@
 # Notes
 
 ## Open questions
-- **Is a crosswalk that's never red safe, if the cycle is shorter than its crossing time?** It's
-  refused, since rule 2 asks for the full time in every cycle. `0-20` in a cycle of 20 s counts as
-  20 s.
-- **Should `--timings` run an avenue whose crossings don't fit in its longest `cycle`?** That's still
-  a mistake in the description, even when there's no search. Raising `cycle` gets past it, and
-  doesn't change the report for given timings.
+- **What should `--cycle` do if the scaled timings are unsafe?** The ticket asks for a report on any
+  cycle, but a shorter one shrinks walks and clearances, and rounding can too. Rules 1 and 2 come
+  first, so they're refused like any unsafe timings, with exit code 1. They aren't repaired, since
+  that would break rule 11. So timings with no seconds to spare can seldom go to a shorter cycle.
 
 ## Rules that must always hold
 1. Conflicting movements are never green together, and that includes people on foot. No timings
-   that break this are run or printed, whoever wrote them.
-2. Every crossing gets its full walking time, in every cycle, whoever wrote the timings.
+   that break this are run or printed, whoever wrote them, and whether or not they were scaled.
+2. Every crossing gets its full walking time, in every cycle, whoever wrote or scaled the timings.
 3. Vehicles never appear or vanish.
 4. Traffic only moves forward when there's room, so a full block holds up the intersection behind it.
 5. Traffic that's waiting to enter the avenue counts toward a plan's delay.
@@ -19,10 +17,14 @@
 7. Within one search, another round never makes the best plan worse.
 8. A queue is only shown where traffic is held up. A block that turns traffic away, and takes in
    less than four fifths of its full flow, is shown as backed up.
-9. Given timings are run and printed exactly as written. Any report, given back by `--timings` with
-   the same avenue and times, gets the same figures and chart.
+9. Given timings are run and printed exactly as written, unless `--cycle` scales those of `--timings`
+   to another cycle. Any report, given back by `--timings` with the same avenue and times, gets the
+   same figures and chart.
 10. The search never replaces timings that could be kept with ones that have as much delay or more.
     They could be kept if they came from `--before`, and their cycle is in the avenue's range.
+11. `--cycle` scales every intersection alike, so greens that started together still do, all along
+    the avenue. A green that comes to no time or to the whole cycle no longer has a start.
+12. A file that's refused without `--cycle` is refused in the same way with it.
 
 ## Other rules
 - Delay is the time that traffic spends not moving at full speed, on the road or waiting to enter.
@@ -40,12 +42,15 @@
   that second fills more than a tenth of it. So a crawl counts, and a length is in whole cells,
   usually rounded up. Traffic that's waiting to enter adds its own length.
 - An approach's Vehicles are all those that reached it, even if they hadn't left by the end.
-- An avenue whose crossings don't fit in the longest cycle is refused.
 - The report's count of plans includes any repeats, though a repeat isn't run again.
 - The same file, options and seed always give the same report.
 - A green for a movement with no share conflicts like any other.
 - Every fault is listed, with one line for each pair of signals, at the row of the first of them. A
   file with any other mistake gets just its first. If both files are wrong, both are reported.
+- A fault that comes from scaling is given at its row of the file, with the scaled seconds. It counts
+  as that file being wrong, so it's listed along with any problems in `--before`'s file.
+- If a green's START and END are scaled to the same second of the cycle, it comes to the whole cycle
+  if it was nearly always green, and to no time if it was brief, even across the cycle's end.
 - The line about the cycle comes straight after `TIMINGS`, with no blank line between. Only an
   intersection's eastbound row has its name.
 - A name in given timings matches if a report would print it the same way. Bytes that aren't UTF-8
