@@ -2,9 +2,9 @@
 
 ## Open questions
 - **What should `--cycle` do if the scaled timings are unsafe?** The ticket asks for a report on any
-  cycle, but a shorter one shrinks walks and clearances, and rounding can too. Rules 1 and 2 come
-  first, so they're refused like any unsafe timings, with exit code 1. They aren't repaired, since
-  that would break rule 11. So timings with no seconds to spare can seldom go to a shorter cycle.
+  cycle, but a shorter one shrinks walks, greens and clearances. Rules 1 and 2 come first, so
+  they're refused like any unsafe timings, with exit code 1. They aren't repaired, since that would
+  break rule 11. So timings with no seconds to spare can seldom go to a shorter cycle.
 
 ## Rules that must always hold
 1. Conflicting movements are never green together, and that includes people on foot. No timings

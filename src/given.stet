@@ -6,6 +6,7 @@ import ./compass { Heading, signal_count, signals }
 import ./faults
 import ./greens { Greens, is_within }
 import ./reader { Mistake }
+import ./scaling
 import ./timetable { Timetable }
 import ./timing { Cycle, Green, max_cycle }
 
@@ -15,24 +16,47 @@ const letters = ascii_set_where(c => c is 'a'..='z')
 // Either the first mistake in how they're written, or all that's unsafe about them.
 pub data Refusal { mistakes: List<Mistake> } where mistakes.size > 0
 
-pub fn read_timetable(text: Str, avenue: Avenue) -> Timetable {
+// `scaled` is none unless another cycle than the file's own was asked for.
+pub data Given { written: Timetable, scaled: Timetable? }
+
+pub spec fn Given.is_for(self, avenue: Avenue) -> Bool {
+  @written.is_for(avenue) and if @scaled is some(timetable) { timetable.is_for(avenue) }
+}
+
+pub fn read_timings(text: Str, avenue: Avenue, wanted: Cycle?) -> Given {
   claim if succeeds { result.is_for(avenue) }
 
-  written = read_section(text.lines(), avenue) catch e { fail Refusal { mistakes: [e] } }
+  section = read_section(text.lines(), avenue) catch e { fail Refusal { mistakes: [e] } }
+  written = check(section, avenue, "")
+  cycle = wanted else written.cycle
+  if cycle == written.cycle { return Given { written, scaled: none } }
+
+  // Scaling can cut a walk, a green or a clearance short, so the result is checked too.
+  scaled = Section {
+    ..section,
+    cycle,
+    sites: section.sites.map(site => scaling.scale(site, cycle)),
+  }
+
+  Given { written, scaled: check(scaled, avenue, " (scaled from {written.cycle} s to {cycle} s)") }
+}
+
+// `remark` goes at the end of each fault's message.
+fn check(section: Section, avenue: Avenue, remark: Str) -> Timetable {
   var mistakes = List<Mistake>()
-  for i, site in written.sites {
-    invariant mistakes.is_empty() == every done in written.sites[..i] { done.is_safe() }
+  for i, site in section.sites {
+    invariant mistakes.is_empty() == every done in section.sites[..i] { done.is_safe() }
 
     for fault in faults.find(site) {
       mistakes.push(Mistake {
-        line: written.first_line + 4 * i + fault.signal().index() / 4,
-        message: "{avenue.intersections[i].name}: {fault.describe(site)}",
+        line: section.first_line + 4 * i + fault.signal().index() / 4,
+        message: "{avenue.intersections[i].name}: {fault.describe(site)}{remark}",
       })
     }
   }
 
   if not mistakes.is_empty() { fail Refusal { mistakes } }
-  Timetable.new(written.cycle, written.sites)
+  Timetable.new(section.cycle, section.sites)
 }
 
 // `first_line` is the number of the first row's line.

@@ -1,12 +1,16 @@
 import random
 import ./reader
 import ./report
-import ./samples { mill_and_oak, typed_timings }
+import ./samples { mill_and_oak, roomy_timings, typed_timings }
 
-fn read(text: Str) -> Timetable { read_timetable(text, reader.read_avenue(mill_and_oak)) }
+fn read_on(text: Str, cycle: Cycle?) -> Given {
+  read_timings(text, reader.read_avenue(mill_and_oak), cycle)
+}
 
-fn refusals(text: Str) -> List<Text> {
-  _ = read(text) catch Refusal(refusal) {
+fn read(text: Str) -> Timetable { read_on(text, none).written }
+
+fn refusals(text: Str, cycle: Cycle? = none) -> List<Text> {
+  _ = read_on(text, cycle) catch Refusal(refusal) {
     return refusal.mistakes.map(each => "{each.line}: {each.message}")
   }
 
@@ -111,7 +115,7 @@ test "printed timings read back as they were, whatever the names" (seed: u32, na
   }
 
   timetable = Timetable.of(samples.random_plan(edit rng, avenue))
-  read_back = read_timetable(report.timings(avenue, timetable), avenue)
+  read_back = read_timings(report.timings(avenue, timetable), avenue, none).written
   expect read_back.cycle == timetable.cycle and real_greens(read_back) == real_greens(timetable)
 }
 
@@ -119,4 +123,63 @@ test "damaged timings are read or refused, with no panic" (at: u16, count: u8, p
   start = at % typed_timings.size
   end = min(start + count % 8, typed_timings.size)
   _ = refusals("{typed_timings[..start]}{put}{typed_timings[end..]}")
+}
+
+test "timings are only scaled to another cycle than their own" {
+  expect read_on(typed_timings, none).scaled is none and read_on(typed_timings, 100).scaled is none
+  both = read_on(typed_timings, 130)
+  scaled = both.scaled else panic("130 s is another cycle")
+  expect both.written == read(typed_timings) and scaled.cycle == 130
+  expect signals.map(signal => scaled.sites[1].green(signal).start)
+    == [0, 91, 107, 91, 31, 91, 31, 91, 65, 0, 65, 44, 0, 0, 0, 44]
+  expect signals.map(signal => scaled.sites[1].green(signal).seconds)
+    == [0, 65, 49, 10, 8, 78, 8, 65, 21, 0, 21, 16, 0, 0, 0, 16]
+}
+
+test "timings that scaling makes unsafe are refused, with every fault" {
+  tight = roomy_timings
+    .replace("east side 158-187", "east side 158-186")
+    .replace("88-118 -", "88-122 -")
+    .replace("133-147", "133-143")
+  expect refusals(tight).is_empty() and refusals(roomy_timings, 80).is_empty()
+  remark = "(scaled from 200 s to 80 s)"
+  expect refusals(tight, 80) == [
+    "6: Mill Street: the east side crosswalk gets 11 s, but its crossing time is 12 s {remark}",
+    "7: Mill Street: southbound through gets 4 s, but min-green is 5 s {remark}",
+    "8: Oak: eastbound through and northbound left are 3 s apart, but the clearance is 4 s {remark}",
+    "8: Oak: the south side crosswalk and northbound left are 3 s apart, but the clearance is 4 s {remark}",
+    "9: Oak: westbound through and northbound left are 3 s apart, but the clearance is 4 s {remark}",
+  ]
+}
+
+test "one second less can cut a clearance short, but no longer cycle does" {
+  // 50 comes to 49.5, which goes up, and 54 to 53.46, which goes down.
+  expect refusals(typed_timings, 99)[0]
+    == "6: Mill Street: eastbound through and northbound left are 3 s apart, but the clearance is 4 s (scaled from 100 s to 99 s)"
+  for cycle in 1..=max_cycle {
+    expect refusals(typed_timings, cycle).is_empty() == (cycle >= 100)
+  }
+}
+
+test "a green that comes to no time is a fault only if it has a share" {
+  avenue = reader.read_avenue("min-green 1\n{mill_and_oak}")
+  unused = roomy_timings.replace("130-33 -", "130-33 199-1").replace("151-150", "130-153")
+  scaled = read_timings(unused, avenue, 80).scaled else panic("80 s is another cycle")
+  expect scaled.sites[1].green(:vehicles(:westbound, :right)).seconds == 0
+  expect read_timings(roomy_timings.replace("165-1", "199-1"), avenue, 80) fails Refusal {
+    mistakes: [
+      Mistake {
+        line: 8,
+        message: "Oak: eastbound right gets 0 s, but min-green is 1 s (scaled from 200 s to 80 s)",
+      },
+    ],
+  }
+}
+
+test "a file is refused in the same way on any cycle, even one that would make it safe" {
+  for (was, now) in [("east side 84-96", "east side 84-95"), ("(10)", "(12)"), ("TIMINGS", "")] {
+    text = typed_timings.replace(was, now)
+    expect refusals(text).size == 1
+    for cycle in [1, 80, 100, 200] { expect refusals(text, cycle) == refusals(text) }
+  }
 }

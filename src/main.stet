@@ -6,7 +6,7 @@ import cli
 import io
 import system
 import ./avenue { Avenue, Settings, TimeOfDay, time_text }
-import ./given
+import ./given { Given }
 import ./reader
 import ./report { Origin }
 import ./road { Road }
@@ -58,8 +58,11 @@ claim before is_kept(_, _, winner) {
 
 // Given timings are run and shown just as they were read, and `--timings` makes no search.
 claim before report.whole(_, _, origin, shown, earlier) {
-  (origin is :searched(_, _) or given.read_timetable returned shown.timetable)
-    and (if earlier is some(run) { given.read_timetable returned run.timetable })
+  (origin is :searched(_, _)
+      or any given.read_timings(_, _, _) returned file { file.written == shown.timetable })
+    and (if earlier is some(run) {
+      any given.read_timings(_, _, _) returned file { file.written == run.timetable }
+    })
     and if origin is :given { Search.start never called }
 }
 
@@ -85,8 +88,8 @@ claim before report.whole(described, _, origin, shown, earlier) {
 }
 
 // If a file's timings are refused, nothing is searched for or run.
-claim before Search.start(_, _, _) { given.read_timetable never failed }
-claim before traffic.run(_, _, _) { given.read_timetable never failed }
+claim before Search.start(_, _, _) { given.read_timings never failed }
+claim before traffic.run(_, _, _) { given.read_timings never failed }
 
 // Finds the signal timings that delay an avenue's traffic the least.
 data Options {
@@ -132,8 +135,8 @@ fn main() -> u8 {
   timings_file = load(options.timings) catch e { return stop(2, "{e}") }
   before_file = load(options.before) catch e { return stop(2, "{e}") }
   var problems = List<Text>()
-  timings = read_given(timings_file, avenue, edit problems)
-  before = read_given(before_file, avenue, edit problems)
+  timings = read_given(timings_file, avenue, edit problems)?.written
+  before = read_given(before_file, avenue, edit problems)?.written
   if not problems.is_empty() {
     for problem in problems { _ = stop(1, problem) }
     return 1
@@ -165,16 +168,16 @@ fn load(option: cli.FileOrDash?) -> GivenFile? {
 }
 
 // Returns none if there's no file, or if it has problems.
-fn read_given(loaded: GivenFile?, avenue: Avenue, edit problems: List<Text>) -> Timetable? {
-  claim if result is some(timetable) {
-    timetable.is_for(avenue) and given.read_timetable returned timetable
+fn read_given(loaded: GivenFile?, avenue: Avenue, edit problems: List<Text>) -> Given? {
+  claim if result is some(timings) {
+    timings.is_for(avenue) and given.read_timings returned timings
   }
 
   claim problems.size >= old problems.size
-  claim if given.read_timetable failed { problems.size > 0 }
+  claim if given.read_timings failed { problems.size > 0 }
 
   file = try loaded
-  given.read_timetable(file.text, avenue) catch e {
+  given.read_timings(file.text, avenue, none) catch e {
     for mistake in e.mistakes {
       problems.push("{file.name}:{mistake.line}: {mistake.message}")
     }

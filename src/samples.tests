@@ -47,6 +47,22 @@ pub const typed_timings = """
 
   """
 
+// Timings with enough seconds to spare that they're still safe on a cycle of 80 s.
+pub const roomy_timings = """
+  TIMINGS
+  All the lights share a cycle of 200 s.
+  Intersection Approach Left Through Right Crosswalk Walk
+  Mill Street eastbound 199-15 27-90 27-90 south side 158-187
+    westbound 199-15 27-90 - north side 158-187
+    northbound 102-122 102-122 102-122 east side 158-187
+    southbound - 133-147 - west side 158-187
+  Oak eastbound - 130-1 165-1 south side 130-153
+    westbound 13-33 130-33 - north side 151-150
+    northbound 88-118 - 88-118 east side 45-77
+    southbound - - - west side 45-77
+
+  """
+
 // Two intersections, with traffic only on the avenue and no turns. At 36 km/h a cell is 10 m long.
 pub fn straight_pair(block: Int, hourly: Int, until: Str) -> Avenue {
   reader.read_avenue("""
