@@ -13,6 +13,7 @@ import ./road { Road }
 import ./run { Run }
 import ./search { Count, Effort, Search }
 import ./timetable { Timetable }
+import ./timing { Cycle, max_cycle }
 import ./traffic
 
 // The timings are printed for the avenue that was read, and are those that the plain run measured.
@@ -56,14 +57,22 @@ claim before is_kept(_, _, winner) {
   }
 }
 
-// Given timings are run and shown just as they were read, and `--timings` makes no search.
+// Given timings are run and shown just as they were read, or as they were scaled if the report says
+// so. Those from before are never scaled, and `--timings` makes no search.
 claim before report.whole(_, _, origin, shown, earlier) {
-  (origin is :searched(_, _)
-      or any given.read_timings(_, _, _) returned file { file.written == shown.timetable })
+  match origin {
+    :searched(_, _) => true
+    :given | :kept => any given.read_timings(_, _, _) returned file {
+      file.written == shown.timetable
+    }
+    :scaled(from, to) => any given.read_timings(_, _, _) returned file {
+      file.scaled == shown.timetable and from == file.written.cycle and to == shown.timetable.cycle
+    }
+  }
     and (if earlier is some(run) {
       any given.read_timings(_, _, _) returned file { file.written == run.timetable }
     })
-    and if origin is :given { Search.start never called }
+    and if origin is :given | :scaled(_, _) { Search.start never called }
 }
 
 // The search never replaces timings that could be kept with ones that have as much delay or more.
@@ -97,6 +106,7 @@ data Options {
   from: Text?,               // start at this time of day, and not at the file's first
   to: Text?,                 // end at this time of day, and not at the file's last
   timings: cli.FileOrDash?,  // run this saved report's timings, with no search
+  cycle: Text?,              // scale --timings to a cycle of N seconds (1 to 600)
   before: cli.FileOrDash?,   // compare with this saved report's timings
   rounds: Count = 100,       // how many rounds to search for
   plans: Count = 512,        // how many plans to try in each round
@@ -109,6 +119,7 @@ Options is cli.Cli {
   from as "--from HH:MM",
   to as "--to HH:MM",
   timings as "--timings FILE",
+  cycle as "--cycle N",
   before as "--before FILE",
   quiet as "-q --quiet"
 }
@@ -117,6 +128,14 @@ fn main() -> u8 {
   options = cli.read<Options>("greenwave") catch e { return cli.report(e) }
   if [options.file, options.timings, options.before].count(file => file?.text() == "-") > 1 {
     return stop(2, "only one file can be `-`, for standard input")
+  }
+
+  cycle = chosen_cycle(options)
+  if options.cycle is not none {
+    if options.timings is none { return stop(2, "--cycle needs --timings") }
+    if cycle is none {
+      return stop(2, "--cycle has to be a whole number from 1 to {max_cycle}")
+    }
   }
 
   bytes = io.reader_or_stdin(options.file.path()).read_all() catch e { return stop(2, "{e}") }
@@ -135,8 +154,8 @@ fn main() -> u8 {
   timings_file = load(options.timings) catch e { return stop(2, "{e}") }
   before_file = load(options.before) catch e { return stop(2, "{e}") }
   var problems = List<Text>()
-  timings = read_given(timings_file, avenue, edit problems)?.written
-  before = read_given(before_file, avenue, edit problems)?.written
+  timings = read_given(timings_file, avenue, cycle, edit problems)
+  before = read_given(before_file, avenue, none, edit problems)?.written
   if not problems.is_empty() {
     for problem in problems { _ = stop(1, problem) }
     return 1
@@ -159,6 +178,12 @@ fn chosen_span(options: Options, road: Road) -> (TimeOfDay, TimeOfDay)? {
   if road.start() <= start < end <= road.end() { (start, end) } else { none }
 }
 
+// It's taken as text, since std/cli's message for something that isn't a number gives no limits.
+fn chosen_cycle(options: Options) -> Cycle? {
+  text = try options.cycle
+  Cycle.of(try text.to_int())
+}
+
 type GivenFile { name: Text, text: Text }
 
 // Most of a file's text is ignored, so it needn't all be UTF-8.
@@ -168,7 +193,12 @@ fn load(option: cli.FileOrDash?) -> GivenFile? {
 }
 
 // Returns none if there's no file, or if it has problems.
-fn read_given(loaded: GivenFile?, avenue: Avenue, edit problems: List<Text>) -> Given? {
+fn read_given(
+  loaded: GivenFile?,
+  avenue: Avenue,
+  cycle: Cycle?,
+  edit problems: List<Text>,
+) -> Given? {
   claim if result is some(timings) {
     timings.is_for(avenue) and given.read_timings returned timings
   }
@@ -177,7 +207,7 @@ fn read_given(loaded: GivenFile?, avenue: Avenue, edit problems: List<Text>) -> 
   claim if given.read_timings failed { problems.size > 0 }
 
   file = try loaded
-  given.read_timings(file.text, avenue, none) catch e {
+  given.read_timings(file.text, avenue, cycle) catch e {
     for mistake in e.mistakes {
       problems.push("{file.name}:{mistake.line}: {mistake.message}")
     }
@@ -190,15 +220,20 @@ fn make_report(
   avenue: Avenue,
   road: Road,
   options: Options,
-  timings: Timetable?,
+  timings: Given?,
   before: Timetable?,
 ) -> Text {
-  proved require if timings is some(timetable) { timetable.is_for(avenue) }
+  proved require if timings is some(file) { file.is_for(avenue) }
   proved require if before is some(timetable) { timetable.is_for(avenue) }
 
   earlier = before.map(timetable => Run.of(road, timetable))
-  if timings is some(timetable) {
-    return report.whole(avenue, road, :given, Run.of(road, timetable), earlier)
+  if timings is some(Given { written, scaled }) {
+    if scaled is some(timetable) {
+      origin = Origin.scaled(written.cycle, timetable.cycle)
+      return report.whole(avenue, road, origin, Run.of(road, timetable), earlier)
+    }
+
+    return report.whole(avenue, road, :given, Run.of(road, written), earlier)
   }
 
   (origin, winner) = retime(avenue, road, options)

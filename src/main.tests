@@ -1,7 +1,7 @@
 // These tests run the real main on a simulated machine.
 import random
 import server/scenarios { CommandResult, run_command, write_file }
-import ./samples { mill_and_oak, typed_timings }
+import ./samples { mill_and_oak, roomy_timings, typed_timings }
 
 const jammed = """
   speed 36
@@ -291,5 +291,80 @@ test "timings before are checked ahead of any search, and both files' problems a
       result = run_command(files, input: mill_and_oak)
       expect result.exit_code == 2 and result.stdout.is_empty()
     }
+  })
+}
+
+const longer_report: [u8] = embed "../test/longer.out"
+const shorter_report: [u8] = embed "../test/shorter.out"
+const same_cycle_report: [u8] = embed "../test/same-cycle.out"
+const scaled_compared_report: [u8] = embed "../test/scaled-compared.out"
+
+test "timings are scaled to a longer or a shorter cycle, and that report reads back"
+    with scenarios {
+  with_timings(() => {
+    expect run_command("avenue.txt --timings today.txt --cycle 130")
+      == CommandResult { stdout: longer_report.utf8_lossy() }
+    span = "--from 7:04 --to 7:11"
+    shorter = shorter_report.utf8_lossy()
+    expect run_command("avenue.txt --timings - --cycle 80 {span}", input: roomy_timings)
+      == CommandResult { stdout: shorter }
+    expect run_command("avenue.txt --timings - {span}", input: shorter)
+      == CommandResult { stdout: shorter.replace(", scaled from 200 s to 80 s", "") }
+  })
+}
+
+test "the file's own cycle changes nothing" with scenarios {
+  with_timings(() => {
+    for option in ["", " --cycle 100"] {
+      expect run_command("avenue.txt --timings today.txt{option}")
+        == CommandResult { stdout: same_cycle_report.utf8_lossy() }
+    }
+  })
+}
+
+test "the timings before are never scaled" with scenarios {
+  with_timings(() => {
+    expect run_command("avenue.txt --timings report.txt --cycle 93 --before report.txt")
+      == CommandResult { stdout: scaled_compared_report.utf8_lossy() }
+
+    // On this cycle they would be unsafe.
+    result =
+      run_command("avenue.txt --timings - --cycle 80 --before today.txt", input: roomy_timings)
+    expect result.exit_code == 0 and result.stdout.contains(", against 4.3 before\n")
+  })
+}
+
+test "--cycle needs --timings, and a number from 1 to 600" with scenarios {
+  with_timings(() => {
+    for others in ["", " --before today.txt"] {
+      expect run_command("avenue.txt{others} --cycle 110")
+        == CommandResult { exit_code: 2, stderr: "greenwave: --cycle needs --timings\n" }
+    }
+
+    for wrong in [" 601", " 0", " -5", " 90.5", " 90s", " long", "=", " 99999999999999999999"] {
+      expect run_command("avenue.txt --timings today.txt --cycle{wrong}") == CommandResult {
+        exit_code: 2,
+        stderr: "greenwave: --cycle has to be a whole number from 1 to 600\n",
+      }
+    }
+
+    expect run_command("avenue.txt --timings today.txt --cycle 600").exit_code == 0
+    expect run_command("avenue.txt --timings today.txt --cycle 1").exit_code == 1
+  })
+}
+
+test "timings that are unsafe, before or after scaling, aren't run" with scenarios {
+  with_timings(() => {
+    write_file("unsafe.txt", unsafe_timings)
+    refused = run_command("avenue.txt --timings unsafe.txt")
+    expect refused.exit_code == 1
+    expect run_command("avenue.txt --timings unsafe.txt --cycle 200") == refused
+
+    write_file("tight.txt", roomy_timings.replace("east side 158-187", "east side 158-186"))
+    fault = "greenwave: tight.txt:6: Mill Street: the east side crosswalk gets 11 s, but its crossing time is 12 s (scaled from 200 s to 80 s)\n"
+    expect run_command("avenue.txt --timings tight.txt --cycle 80")
+      == CommandResult { exit_code: 1, stderr: fault }
+    expect run_command("avenue.txt --timings tight.txt --cycle 80 --before unsafe.txt")
+      == CommandResult { exit_code: 1, stderr: fault + refused.stderr }
   })
 }

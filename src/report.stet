@@ -7,12 +7,17 @@ import ./queues { Survey }
 import ./road { Road, Way, parts_per_vehicle, rounded_ratio }
 import ./run { Run }
 import ./timetable { Timetable }
+import ./timing { Cycle }
 import ./traffic { Traffic }
 
 const vehicle_hour = parts_per_vehicle * 3600
 
 // Where a report's timings came from.
-pub type Origin = searched(plans_tried: Int, first_delay: Int) | given | kept
+pub type Origin =
+  | searched(plans_tried: Int, first_delay: Int)
+  | given
+  | scaled(from: Cycle, to: Cycle)
+  | kept
 
 pub fn whole(avenue: Avenue, road: Road, origin: Origin, shown: Run, earlier: Run?) -> Text {
   proved require shown.timetable.is_for(avenue)
@@ -38,6 +43,7 @@ fn summary(road: Road, traffic: Traffic, origin: Origin, delay_before: Int?) -> 
   title = match origin {
     :searched(plans_tried, _) => "Best of {plans_tried.with_noun("plan", "plans")} for {span}"
     :given => "Given timings for {span}"
+    :scaled(from, to) => "Given timings for {span}, scaled from {from} s to {to} s"
     :kept => "Timings kept for {span}: the search found none better"
   }
 
