@@ -17,7 +17,12 @@ const letters = ascii_set_where(c => c is 'a'..='z')
 pub data Refusal { mistakes: List<Mistake> } where mistakes.size > 0
 
 // `scaled` is none unless another cycle than the file's own was asked for.
-pub data Given { written: Timetable, scaled: Timetable? }
+pub type Given { pub readonly written: Timetable, pub readonly scaled: Timetable? }
+  // Every intersection is scaled, by the same rule.
+  claim if @scaled is some(timetable) {
+    timetable.sites.size == @written.sites.size
+      and every i, site in timetable.sites { scaling.is_scaled(@written.sites[i], site) }
+  }
 
 pub spec fn Given.is_for(self, avenue: Avenue) -> Bool {
   @written.is_for(avenue) and if @scaled is some(timetable) { timetable.is_for(avenue) }
@@ -25,6 +30,9 @@ pub spec fn Given.is_for(self, avenue: Avenue) -> Bool {
 
 pub fn read_timings(text: Str, avenue: Avenue, wanted: Cycle?) -> Given {
   claim if succeeds { result.is_for(avenue) }
+  claim if succeeds {
+    result.scaled?.cycle == if wanted == result.written.cycle { none } else { wanted }
+  }
 
   section = read_section(text.lines(), avenue) catch e { fail Refusal { mistakes: [e] } }
   written = check(section, avenue, "")
@@ -43,6 +51,12 @@ pub fn read_timings(text: Str, avenue: Avenue, wanted: Cycle?) -> Given {
 
 // `remark` goes at the end of each fault's message.
 fn check(section: Section, avenue: Avenue, remark: Str) -> Timetable {
+  proved require every site in section.sites { site.cycle == section.cycle }
+  claim succeeds == every site in section.sites { site.is_safe() }
+  claim if succeeds {
+    result.cycle == section.cycle and result.sites == section.sites
+  }
+
   var mistakes = List<Mistake>()
   for i, site in section.sites {
     invariant mistakes.is_empty() == every done in section.sites[..i] { done.is_safe() }
