@@ -31,12 +31,7 @@ pub fn Greens.of(timing: Timing) -> Greens {
   claim result.shows(timing)
 
   var by_signal = [Green { start: 0, seconds: 0 }; signal_count]
-  for i in 0..signal_count {
-    invariant every done in 0..i { by_signal[done] == timing.green(compass.signals[done]) }
-    invariant every green in by_signal { is_in_cycle(green, timing.cycle) }
-
-    by_signal[i] = timing.green(compass.signals[i])
-  }
+  for i in 0..signal_count { by_signal[i] = timing.green(compass.signals[i]) }
 
   Greens { needs: timing.needs, cycle: timing.cycle, by_signal }
 }
