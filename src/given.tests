@@ -183,3 +183,15 @@ test "a file is refused in the same way on any cycle, even one that would make i
     for cycle in [1, 80, 100, 200] { expect refusals(text, cycle) == refusals(text) }
   }
 }
+
+test "safe timings are never refused on a longer cycle" (seed: u32) {
+  var rng = random.new(seed)
+  avenue = samples.uneven_avenue(edit rng)
+  timetable = Timetable.of(samples.random_plan(edit rng, avenue))
+  text = report.timings(avenue, timetable)
+  for more in [0, 1, rng.below(max_cycle)] {
+    cycle = min(timetable.cycle + more, max_cycle)
+    both = read_timings(text, avenue, cycle)
+    expect (both.scaled else both.written).cycle == cycle
+  }
+}

@@ -33,3 +33,13 @@ describe | "$PROGRAM" - --timings out --before out > again
 grep -q '^Whole avenue .* 0\.0$' again
 sed '1,2d' out > expected
 sed '1,2d; /^BEFORE AND AFTER$/,/^QUEUES$/{/^QUEUES$/!d;}' again | cmp expected -
+
+# It can be scaled to the longest cycle, but not to the shortest.
+describe | "$PROGRAM" - --timings out --cycle 600 --before out > longest
+grep -q '^All the lights share a cycle of 600 s' longest
+grep -q '^Vehicles: 13,440,000.0 arrived' longest
+code=0
+describe | "$PROGRAM" - --timings out --cycle 1 > shortest 2> faults || code=$?
+test "$code" = 1
+test ! -s shortest
+grep -q 'Number 6: .* (scaled from [0-9]* s to 1 s)$' faults
