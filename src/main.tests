@@ -368,3 +368,22 @@ test "timings that are unsafe, before or after scaling, aren't run" with scenari
       == CommandResult { exit_code: 1, stderr: fault + refused.stderr }
   })
 }
+
+const flowing_report: [u8] = embed "../test/flowing.out"
+
+test "a sixth of a vehicle that waits behind flowing traffic is a queue of 1 m" with scenarios {
+  burst = """
+    lanes 1
+    times 7:00 7:01 7:10
+    intersection A
+    crossing avenue 8 street 8
+    eastbound bay 300 arrivals 1810 0
+    westbound none
+    northbound none
+    southbound none
+    """
+  report = flowing_report.utf8_lossy()
+  scenarios.run(main, autostart: false, files: [("avenue.txt", burst.bytes)], () => {
+    expect run_command("avenue.txt --timings -", input: report) == CommandResult { stdout: report }
+  })
+}
