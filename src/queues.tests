@@ -53,6 +53,10 @@ data Sighting {
   offered: Int,  // What stood at a green light that leads here.
   entered: Int,
   stayed_at_entry: Int,  // What was in its first cell, and still is.
+  waiting: Int,
+  // How many cells back from the stop line any traffic stood still, and half a cell of it did.
+  held_cells: Int,
+  jammed_cells: Int,
   meters: Int,
   is_backed_up: Bool,
 }
@@ -71,6 +75,9 @@ fn sightings(road: Road, plan: Plan) -> List<List<Sighting>> {
         offered: offered[i],
         entered,
         stayed_at_entry: now.cells[way.trunk.first] - entered,
+        waiting: now.waiting[i],
+        held_cells: farthest(way, now, 0),
+        jammed_cells: farthest(way, now, way.trunk.shape.holds / 2),
         meters: survey.longest_meters(i),
         is_backed_up: survey.seconds_backed_up(i) > 0,
       })
@@ -80,6 +87,24 @@ fn sightings(road: Road, plan: Plan) -> List<List<Sighting>> {
   })
 
   by_way
+}
+
+// Counts from the stop line to the farthest cell in which more than this amount stood still.
+fn farthest(way: Way, traffic: Traffic, amount: Int) -> Int {
+  var cells = 0
+  for cell in way.trunk.first..=way.last_cell() {
+    if traffic.standing[cell] <= amount { continue }
+    bay = way.bays.first_where(each => each.cells.first <= cell <= each.cells.last)
+    to_go = if bay is some(own) {
+      own.cells.last - cell + 1
+    } else {
+      way.length() - (min(cell, way.fork) - way.trunk.first)
+    }
+
+    cells = max(cells, to_go)
+  }
+
+  cells
 }
 
 fn offers(road: Road, plan: Plan, second: Size, traffic: Traffic) -> List<Int> {
@@ -132,6 +157,24 @@ test "a queue is only shown where traffic is held up" (sketch: Sketch, seed: u32
     for seen in seconds {
       expect seen.meters == 0 or seen.was_delayed
       expect not seen.is_backed_up or seen.stayed_at_entry > 0
+    }
+  }
+}
+
+test "a queue ends at traffic that's held up, and waiting traffic adds just its own length" (
+  sketch: Sketch,
+  seed: u32,
+) {
+  set_time_limit(120s)
+  (road, by_way) = random_run(sketch, seed)
+  for i, seconds in by_way {
+    way = road.ways[i]
+    for seen in seconds {
+      on_road = 1000 * seen.meters - 7000 * seen.waiting / (3600 * way.lanes)
+
+      // A length is rounded to the nearest meter.
+      expect on_road <= seen.held_cells * way.cell_millimeters + 500
+      expect on_road > seen.jammed_cells * way.cell_millimeters - 500
     }
   }
 }
