@@ -40,7 +40,8 @@
 - A bay that overflows ends up blocking every lane behind it.
 - A queue runs from the stop line to the farthest cell where the traffic that couldn't move on in
   that second fills more than a tenth of it. So a crawl counts, and a length is in whole cells,
-  usually rounded up. Traffic that's waiting to enter adds its own length.
+  usually rounded up. Traffic that's waiting to enter adds just its own length to that stretch,
+  which may be none.
 - An approach's Vehicles are all those that reached it, even if they hadn't left by the end.
 - The report's count of plans includes any repeats, though a repeat isn't run again.
 - The same file, options and seed always give the same report.

@@ -79,11 +79,10 @@ fn reach(stretch: Stretch, standing: [Size]) -> Int {
 // queue that crawls may fill less. The margin leaves out the faint ripples that a start sends back.
 fn is_queued(shape: Shape, standing: Size) -> Bool { 10 * standing > shape.holds }
 
-// Traffic that's waiting to enter stands in line behind the whole approach.
+// Traffic that's waiting to enter adds just its own length, since the road ahead may be flowing.
 fn queue_meters(way: Way, cells: Int, waiting: Size) -> Int {
   outside = waiting * vehicle_millimeters / (parts_per_vehicle * way.lanes)
-  inside = if waiting > 0 { way.length() } else { cells }
-  rounded_ratio(inside * way.cell_millimeters + outside, 1000)
+  rounded_ratio(cells * way.cell_millimeters + outside, 1000)
 }
 
 pub fn Survey.chart(self, avenue: Avenue, road: Road) -> Text {
