@@ -1,7 +1,7 @@
 // These tests run the real main on a simulated machine.
 import random
 import server/scenarios { CommandResult, run_command, write_file }
-import ./samples { mill_and_oak, roomy_timings, typed_timings }
+import ./samples { elm, mill_and_oak, roomy_timings, typed_timings }
 
 const jammed = """
   speed 36
@@ -385,5 +385,19 @@ test "a sixth of a vehicle that waits behind flowing traffic is a queue of 1 m" 
   report = flowing_report.utf8_lossy()
   scenarios.run(main, autostart: false, files: [("avenue.txt", burst.bytes)], () => {
     expect run_command("avenue.txt --timings -", input: report) == CommandResult { stdout: report }
+  })
+}
+
+const two_reports: [u8] = embed "../test/two-reports.out"
+
+test "a file with two reports is refused by both options" with scenarios {
+  files = [("avenue.txt", elm.bytes), ("both.txt", two_reports)]
+  scenarios.run(main, autostart: false, files: files, () => {
+    for option in ["--timings", "--before"] {
+      expect run_command("avenue.txt {option} both.txt") == CommandResult {
+        exit_code: 1,
+        stderr: "greenwave: both.txt:48: `TIMINGS` is given twice, but a file can only have one plan\n",
+      }
+    }
   })
 }

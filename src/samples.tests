@@ -63,6 +63,21 @@ pub const roomy_timings = """
 
   """
 
+// An avenue that has just one best plan, so any good search finds the same.
+pub const elm = """
+  lanes 1
+  cycle 50 50
+  times 07:00 07:06 07:12
+
+  intersection Elm
+    crossing avenue 12 street 8
+    eastbound   arrivals 600 850
+    westbound   arrivals 400 500
+    northbound  arrivals 240 360
+    southbound  arrivals 180 240
+
+  """
+
 // Two intersections, with traffic only on the avenue and no turns. At 36 km/h a cell is 10 m long.
 pub fn straight_pair(block: Int, hourly: Int, until: Str) -> Avenue {
   reader.read_avenue("""
