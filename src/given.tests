@@ -56,6 +56,24 @@ test "the section's own lines have to be there" {
     == ["4: no line after this one begins `Intersection`"]
 }
 
+const given_twice = "`TIMINGS` is given twice, but a file can only have one plan"
+
+// Joining two files from Windows leaves a byte order mark in the middle.
+test "a second title is a mistake at its own line, wherever it is and whatever follows it" {
+  lines = "{typed_timings}\nSome notes".lines()
+  at = each(3..=lines.size)
+  title = each("TIMINGS", " \tTIMINGS \r", "\u{feff}TIMINGS")
+  rest = each(lines[at..].join("\n"), roomy_timings, "")
+  expect refusals("{lines[..at].join("\n")}\n{title}\n{rest}") == ["{at + 1}: {given_twice}"]
+}
+
+test "a second title comes after an earlier mistake, and ahead of any fault" {
+  expect refusals(typed_timings.replace("(10)", "(12)") + roomy_timings)
+    == ["9: southbound through: 70-80 lasts 10 s, and not 12"]
+  expect refusals(typed_timings.replace("70-80 (10)", "70-71") + roomy_timings)
+    == ["14: {given_twice}"]
+}
+
 test "the rows are the avenue's, all of them and in order" {
   oak: List<Text> = ["10: expected a row for Oak that begins `Oak eastbound`"]
   for wrong in ["Elm east", "Oak Street east", "east", "Oak west", "\nOak east"] {
