@@ -34,7 +34,7 @@ pub fn read_timings(text: Str, avenue: Avenue, wanted: Cycle?) -> Given {
     result.scaled?.cycle == if wanted == result.written.cycle { none } else { wanted }
   }
 
-  section = read_section(text.lines(), avenue) catch e { fail Refusal { mistakes: [e] } }
+  section = read_only_section(text.lines(), avenue) catch e { fail Refusal { mistakes: [e] } }
   written = check(section, avenue, "")
   cycle = wanted else written.cycle
   if cycle == written.cycle { return Given { written, scaled: none } }
@@ -76,15 +76,33 @@ fn check(section: Section, avenue: Avenue, remark: Str) -> Timetable {
 // `first_line` is the number of the first row's line.
 type Section { cycle: Cycle, sites: List<Greens>, first_line: Int }
 
-fn read_section(lines: [Str], avenue: Avenue) -> Section {
+// A second title is a mistake like any other, so it's only reported if it's the first.
+fn read_only_section(lines: [Str], avenue: Avenue) -> Section {
+  title = lines.find_where(is_title)
+    else fail Mistake { line: 1, message: "no line is just `TIMINGS`" }
+  skipped = lines[title + 1..].find_where(is_title) else return read_section(lines, title, avenue)
+  repeat = mistake(
+    lines,
+    title + 1 + skipped,
+    "`TIMINGS` is given twice, but a file can only have one plan",
+  )
+  _ = read_section(lines, title, avenue) catch e {
+    if e.line < repeat.line { fail e }
+  }
+
+  fail repeat
+}
+
+// Joining two files can leave a byte order mark in the middle.
+fn is_title(line: Str) -> Bool { line.trim_prefix("\u{feff}").trim() == "TIMINGS" }
+
+fn read_section(lines: [Str], title: Size, avenue: Avenue) -> Section {
   claim if succeeds {
     result.sites.size == avenue.intersections.size and every i, site in result.sites {
       site.cycle == result.cycle and avenue.asks_for(i, site.needs)
     }
   }
 
-  title = lines.find_where(line => line.trim() == "TIMINGS")
-    else fail Mistake { line: 1, message: "no line is just `TIMINGS`" }
   cycle = read_cycle(lines.get(title + 1) else "") else fail mistake(
     lines,
     title + 1,

@@ -33,11 +33,11 @@ test "spacing is free, and other text is ignored" {
     typed_timings.replace(" ", " \t ").replace("\n", " \r\n "),
     typed_timings.replace("70-80 (10)", "70-80(10)").replace("100 s.", "100s"),
     typed_timings.replace("70-80 (10)", "70 - 80 ( 10 )"),
-    typed_timings.replace("100 s.", "100 seconds\n\nTIMINGS\nOak eastbound 1-2"),
+    typed_timings.replace("100 s.", "100 seconds\n\nTIMINGS:\nOak eastbound 1-2"),
     typed_timings.replace("Read", "OLD TIMINGS\nTIMINGS below\nIntersection"),
     typed_timings.trim(),
     "\u{feff}{typed_timings.cut_text("\n\n").1 else ""}",
-    "{typed_timings} \nTIMINGS\nAll the lights share a cycle of 5 s",
+    "{typed_timings} \nOLD TIMINGS\nAll the lights share a cycle of 5 s",
   ] {
     expect read(text) == read(typed_timings)
   }
@@ -64,7 +64,13 @@ test "a second title is a mistake at its own line, wherever it is and whatever f
   at = each(3..=lines.size)
   title = each("TIMINGS", " \tTIMINGS \r", "\u{feff}TIMINGS")
   rest = each(lines[at..].join("\n"), roomy_timings, "")
-  expect refusals("{lines[..at].join("\n")}\n{title}\n{rest}") == ["{at + 1}: {given_twice}"]
+  expected: Text = if at == 4 and rest.is_empty() {
+    "4: no line after this one begins `Intersection`"  // This mistake comes first.
+  } else {
+    "{at + 1}: {given_twice}"
+  }
+
+  expect refusals("{lines[..at].join("\n")}\n{title}\n{rest}") == [expected]
 }
 
 test "a second title comes after an earlier mistake, and ahead of any fault" {
