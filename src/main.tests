@@ -1,7 +1,7 @@
 // These tests run the real main on a simulated machine.
 import random
 import server/scenarios { CommandResult, run_command, write_file }
-import ./samples { elm, mill_and_oak, roomy_timings, typed_timings }
+import ./samples { elm, mill_and_oak, roomy_timings, t_junction, typed_timings }
 
 const jammed = """
   speed 36
@@ -397,6 +397,43 @@ test "a file with two reports is refused by both options" with scenarios {
       expect run_command("avenue.txt {option} both.txt") == CommandResult {
         exit_code: 1,
         stderr: "greenwave: both.txt:48: `TIMINGS` is given twice, but a file can only have one plan\n",
+      }
+    }
+  })
+}
+
+const junction_report: [u8] = embed "../test/junction.out"
+const short_junction_report: [u8] = embed "../test/junction-short.out"
+const scaled_junction_report: [u8] = embed "../test/junction-scaled.out"
+
+fn with_junction(settings: Str, scene: fn()) {
+  scenarios.run(main, autostart: false, () => {
+    write_file("junction.txt", "{settings}\n{t_junction}")
+    write_file("typed.txt", junction_report)
+    write_file("short.txt", short_junction_report)
+    scene()
+  })
+}
+
+test "safe timings are run, even if no plan of the search's would fit the range" with scenarios {
+  with_junction(each("", "cycle 40 50", "cycle 20 30"), () => {
+    for (options, report) in [
+      ("typed.txt", junction_report),
+      ("short.txt", short_junction_report),
+      ("short.txt --cycle 90 --before typed.txt --to 7:10", scaled_junction_report),
+    ] {
+      expect run_command("junction.txt --timings {options}")
+        == CommandResult { stdout: report.utf8_lossy() }
+    }
+  })
+}
+
+test "a search that can't fit the range says what cycle it needs" with scenarios {
+  with_junction("cycle 20 30", () => {
+    for options in ["", " --before typed.txt -q"] {
+      expect run_command("junction.txt{options}") == CommandResult {
+        exit_code: 1,
+        stderr: "greenwave: junction.txt:3: the search needs a cycle of 54 s for this intersection, but the longest allowed is 30 s\n",
       }
     }
   })

@@ -78,6 +78,18 @@ pub const elm = """
 
   """
 
+// It only carries its traffic if the northbound right turn goes with the westbound left.
+pub const t_junction = """
+  times 7:00 8:00
+  intersection A
+  crossing avenue 18 street 10
+  eastbound arrivals 900
+  westbound left 50 arrivals 1200
+  northbound right 100 arrivals 600
+  southbound none
+
+  """
+
 // Two intersections, with traffic only on the avenue and no turns. At 36 km/h a cell is 10 m long.
 pub fn straight_pair(block: Int, hourly: Int, until: Str) -> Avenue {
   reader.read_avenue("""
