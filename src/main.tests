@@ -438,3 +438,39 @@ test "a search that can't fit the range says what cycle it needs" with scenarios
     }
   })
 }
+
+fn run_in_range(avenue: Avenue, shortest: Cycle, longest: Cycle, options: Str) -> CommandResult {
+  settings = Settings { ..avenue.settings, shortest_cycle: shortest, longest_cycle: longest }
+  run_command("- --to 8:01 -q {options}", input: samples.description(Avenue { ..avenue, settings }))
+}
+
+test "the cycle range makes no difference to given timings" (seed: u32) with scenarios {
+  set_time_limit(120s)
+  var rng = random.new(seed)
+  avenue = samples.random_avenue(edit rng)
+  timetable = Timetable.of(samples.random_plan(edit rng, avenue))
+  longest = rng.between(1, avenue.shortest_cycle() + 10)
+  options = "--timings a{each("", " --cycle 600", " --before a")}"
+  scenarios.run(main, autostart: false, () => {
+    write_file("a", report.timings(avenue, timetable))
+    result = run_in_range(avenue, rng.between(1, longest), longest, options)
+    expect result.exit_code == 0 and result == run_in_range(avenue, 1, max_cycle, options)
+  })
+}
+
+test "the cycle that a refused search asks for is the least that it accepts" (seed: u32)
+    with scenarios {
+  set_time_limit(120s)
+  var rng = random.new(seed)
+  avenue = samples.random_avenue(edit rng)
+  options = "--rounds 2 --plans 3"
+  scenarios.run(main, autostart: false, () => {
+    message = run_in_range(avenue, 1, 1, options).stderr
+    rest = message.cut_text("a cycle of ").1 else panic("no search fits in 1 s")
+    needed = rest.cut(' ').0.to_int() else panic("the message has a number")
+    expect run_in_range(avenue, 1, needed, options).stdout.contains("a cycle of {needed} s.")
+    refused = run_in_range(avenue, 1, needed - 1, options)
+    expect refused.exit_code == 1 and refused.stdout.is_empty()
+    expect refused.stderr.contains("the search needs a cycle of {needed} s")
+  })
+}
