@@ -1,10 +1,7 @@
 # Notes
 
 ## Open questions
-- **What should `--cycle` do if the scaled timings are unsafe?** The ticket asks for a report on any
-  cycle, but a shorter one shrinks walks, greens and clearances. Rules 1 and 2 come first, so
-  they're refused like any unsafe timings, with exit code 1. They aren't repaired, since that would
-  break rule 11. So timings with no seconds to spare can seldom go to a shorter cycle.
+None.
 
 ## Rules that must always hold
 1. Conflicting movements are never green together, and that includes people on foot. No timings
@@ -45,9 +42,13 @@
 - An approach's Vehicles are all those that reached it, even if they hadn't left by the end.
 - The report's count of plans includes any repeats, though a repeat isn't run again.
 - The same file, options and seed always give the same report.
+- A search that can't fit the `cycle` range is refused at the line of the intersection that needs
+  the most, the first if several do. Any other mistake in the description is reported in its place.
+- A `cycle` line that's badly written, or has its longest first, is a mistake even with `--timings`.
 - A green for a movement with no share conflicts like any other.
 - Every fault is listed, with one line for each pair of signals, at the row of the first of them. A
   file with any other mistake gets just its first. If both files are wrong, both are reported.
+- Scaled timings that are unsafe are refused, and never repaired.
 - A fault that comes from scaling is given at its row of the file, with the scaled seconds. It counts
   as that file being wrong, so it's listed along with any problems in `--before`'s file.
 - If a green's START and END are scaled to the same second of the cycle, it comes to the whole cycle

@@ -24,7 +24,7 @@ claim before report.timings(shown, timetable) {
 // All that the file says arrives in the report's times is waiting, is on the road or has left. And
 // the delay has each second that any of it spent waiting to enter.
 claim before report.summary(road, outcome, _, _) {
-  any reader.read_avenue(_) returned described {
+  any reader.read_avenue(_, _) returned described {
     outcome.arrived == described.arrivals_between(road.start(), road.end())
       and outcome.arrived == outcome.waiting.sum() + outcome.cells.sum() + outcome.departed
   }
@@ -140,7 +140,7 @@ fn main() -> u8 {
 
   bytes = io.reader_or_stdin(options.file.path()).read_all() catch e { return stop(2, "{e}") }
   text = bytes.utf8() else return stop(1, "{options.file.text()} isn't UTF-8 text")
-  avenue = reader.read_avenue(text) catch e {
+  avenue = reader.read_avenue(text, is_for_search: options.timings is none) catch e {
     return stop(1, "{options.file.text()}:{e.line}: {e.message}")
   }
 

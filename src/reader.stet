@@ -12,7 +12,8 @@ pub data Mistake { line: Int, message: Text }
 // A line that isn't blank. Its first word is the keyword.
 type Line { number: Int, keyword: Str, words: List<Str> }
 
-pub fn read_avenue(text: Str) -> Avenue {
+// Only a search has to fit in the `cycle` range. Given timings are run on any cycle.
+pub fn read_avenue(text: Str, is_for_search: Bool = true) -> Avenue {
   lines = split_lines(text)
   var starts = List<Size>()
   for i, line in lines {
@@ -29,6 +30,15 @@ pub fn read_avenue(text: Str) -> Avenue {
   for i, start in starts {
     end = starts.get(i + 1) else lines.size
     add_intersection(edit result, lines[start..end], end == lines.size)
+  }
+
+  (needed, allowed) = (result.shortest_cycle(), settings.longest_cycle)
+  if is_for_search and needed > allowed {
+    neediest = result.all_needs().find_max_by(needs => needs.shortest_cycle())
+      else panic("there's an intersection")
+    fail lines[starts[neediest]].mistake(
+      "the search needs a cycle of {needed} s for this intersection, but the longest allowed is {allowed} s"
+    )
   }
 
   result
@@ -143,13 +153,6 @@ fn add_intersection(edit result: Avenue, lines: [Line], is_last: Bool) {
       read_approach(required(lines, heading.name), result, index, heading)
     }),
   })
-
-  needed = result.needs(index).shortest_cycle()
-  if needed > result.settings.longest_cycle {
-    fail head.mistake(
-      "its crossings and turns need a cycle of {needed} s, but the longest allowed is {result.settings.longest_cycle} s"
-    )
-  }
 }
 
 fn required(lines: [Line], keyword: Str) -> read Line {

@@ -68,7 +68,8 @@ test mistake_after {
   "speed 40", "speed 120"              => "accepted"
   "cycle 60 120", "cycle 60"           => "3: write `cycle SHORTEST LONGEST`"
   "60 120", "60 59"                    => "3: the longest cycle has to be a whole number from 60 to 600"
-  "60 120", "60 66"                    => "6: its crossings and turns need a cycle of 67 s, but the longest allowed is 66 s"
+  "60 120", "60 66"                    => "6: the search needs a cycle of 67 s for this intersection, but the longest allowed is 66 s"
+  "avenue 18", "avenue 200"            => "13: the search needs a cycle of 217 s for this intersection, but the longest allowed is 120 s"
   "60 120", "60 67"                    => "accepted"
   "times", "# times"                   => "6: `times` has to come before the intersections"
   " 07:30 09:00", ""                   => "4: `times` needs at least a start and an end"
