@@ -474,3 +474,50 @@ test "the cycle that a refused search asks for is the least that it accepts" (se
     expect refused.stderr.contains("the search needs a cycle of {needed} s")
   })
 }
+
+const school_report: [u8] = embed "../test/school.out"
+const short_school_report: [u8] = embed "../test/school-short.out"
+
+// `before` has today's cycle, the avenue's green and the walk across it.
+fn retime_school(cycle: Int, until: Str, hourly: Int, before: (Int, Str, Str)) -> CommandResult {
+  (cycle_before, green, walk) = before
+  write_file(
+    "today.txt",
+    """
+      TIMINGS
+      All the lights share a cycle of {cycle_before} s.
+      Intersection
+      School eastbound - {green} - south side {green}
+      westbound - - - north side {green}
+      northbound - - - east side {walk}
+      southbound - - - west side {walk}
+      """,
+  )
+  run_command("- --before today.txt -q --rounds 40 --plans 128", input: """
+    min-green 20
+    cycle {cycle} {cycle}
+    times 7:00 {until}
+    intersection School
+    crossing avenue 10 street 1
+    eastbound arrivals {hourly}
+    westbound none
+    northbound none
+    southbound none
+    """)
+}
+
+test "a school crossing only holds up the avenue for its walk" with scenarios {
+  set_time_limit(120s)
+  scenarios.run(main, autostart: false, () => {
+    expect retime_school(60, "8:00", 2200, (60, "25-57", "1-21"))
+      == CommandResult { stdout: school_report.utf8_lossy() }
+  })
+}
+
+test "a school crossing's cycle only needs room for its walk" with scenarios {
+  set_time_limit(120s)
+  scenarios.run(main, autostart: false, () => {
+    expect retime_school(38, "7:10", 1500, (48, "0-20", "24-44"))
+      == CommandResult { stdout: short_school_report.utf8_lossy() }
+  })
+}
