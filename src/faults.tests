@@ -1,6 +1,6 @@
 import random
 import ./samples
-import ./timing { Green, Needs }
+import ./timing { Choice, Green, LeftTurn, Needs, Timing }
 
 // Only eastbound through has a share. It's green from 0 to 20, and everyone walks from 24 to 36.
 fn corner(changes: [(Signal, Int, Int)]) -> List<Text> {
@@ -52,4 +52,30 @@ test "the search's timings have no faults" (seed: u32) {
   var rng = random.new(seed)
   plan = samples.random_plan(edit rng, samples.uneven_avenue(edit rng))
   for timing in plan.timings { expect find(Greens.of(timing)).is_empty() }
+}
+
+// The least is the one that given timings are held to, so the search can't have a stricter rule.
+test "each second of the search's shortest cycle goes to a green that couldn't be shorter" (
+  is_used: [[Bool; 3]; 4],
+  seed: u32,
+) {
+  var rng = random.new(seed)
+  needs = Needs {
+    clearance: rng.between(1, 6),
+    min_green: rng.between(1, 30),
+    to_cross_avenue: rng.between(1, 30),
+    to_cross_street: rng.between(1, 30),
+    is_used,
+  }
+
+  lefts = [LeftTurn { seconds: 0, goes_last: rng.chance(0.5) }; 4]
+  wish = Choice { offset: 0, avenue_half: 0, lefts }
+  greens = Greens.of(Timing.nearest(needs, needs.shortest_cycle(), wish))
+  tight = signals.filter(signal => greens.green(signal).seconds == least_seconds(greens, signal))
+  for second in 0..greens.cycle {
+    expect tight.any(signal => {
+      green = greens.green(signal)
+      Green { ..green, seconds: green.seconds + needs.clearance }.covers(second, greens.cycle)
+    })
+  }
 }
