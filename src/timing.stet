@@ -35,7 +35,7 @@ pub fn Needs.walk_beside(self, heading: Heading) -> Int {
 
 fn Needs.shortest_through(self, heading: Heading) -> Int {
   if @uses(heading, :right) { return @walk_beside(heading) + @clearance + @min_green }
-  max(@walk_beside(heading), @min_green)
+  max(@walk_beside(heading), if @uses(heading, :through) { @min_green } else { 0 })
 }
 
 // The least time in which a heading and the oncoming left turn can both be served.
