@@ -1,3 +1,5 @@
+import random
+
 fn busy_corner() -> Needs {
   Needs {
     clearance: 4,
@@ -53,4 +55,30 @@ test "a safe choice is left as it is" (wish: Choice, is_used: [[Bool; 3]; 4], sp
   needs = Needs { ..busy_corner(), is_used }
   timing = Timing.nearest(needs, needs.shortest_cycle() + spare, wish)
   expect Timing.nearest(needs, timing.cycle, timing.choice) == timing
+}
+
+fn random_wish(edit rng: random.Rng, cycle: Cycle) -> Choice {
+  var wish = choice(rng.below(cycle), rng.below(cycle), 0, false)
+  for edit left in wish.lefts {
+    left = LeftTurn { seconds: rng.between(-10, 30), goes_last: rng.chance(0.5) }
+  }
+
+  wish
+}
+
+test "any right turn can go with the other road's left turn, whatever else has a share" (
+  is_used: [[Bool; 3]; 4],
+  heading: Heading,
+  seed: u32,
+) {
+  other = heading.after(:left)
+  var needs = Needs { ..busy_corner(), is_used }, rng = random.new(seed)
+  needs.is_used[Int(heading)][Int(Turn.right)] = true
+  needs.is_used[Int(other)][Int(Turn.left)] = true
+  timings = List.filled_by(100, _ => Timing.nearest(needs, 120, random_wish(edit rng, 120)))
+  expect timings.any(timing => {
+    left = timing.green(:vehicles(other, :left))
+    timing.is_green(:vehicles(heading, :right), left.start)
+      and timing.is_green(:vehicles(heading, :right), left.start + left.seconds - 1)
+  })
 }
