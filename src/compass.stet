@@ -52,6 +52,9 @@ pub fn Heading.is_on_avenue(self) -> Bool { self is :eastbound | :westbound }
 
 pub fn Heading.opposite(self) -> Heading { @after(:left).after(:left) }
 
+// The other road's traffic that a driver sees coming from the right.
+pub fn Heading.coming_from_right(self) -> Heading { @after(:left) }
+
 pub fn Heading.after(self, turn: Turn) -> Heading { heading_after(self, turn) }
 
 table heading_after(heading: Heading, turn: Turn) -> Heading {

@@ -156,28 +156,41 @@ const kept_report: [u8] = embed "../test/kept.out"
 const out_of_range_report: [u8] = embed "../test/out-of-range.out"
 const compared_report: [u8] = embed "../test/compared.out"
 
+const two_reports: [u8] = embed "../test/two-reports.out"
+
+// The first of the two reports has timings that were typed by hand, and the second has the best.
+fn with_elm(scene: fn()) {
+  lines = two_reports.utf8_lossy().lines().map(line => "{line}\n")
+  scenarios.run(main, autostart: false, () => {
+    write_file("avenue.txt", elm)
+    write_file("today.txt", lines[..42].join(""))
+    write_file("report.txt", lines[42..].join(""))
+    scene()
+  })
+}
+
 fn search_against(file: Str) -> CommandResult {
-  run_command("avenue.txt --before {file} -q --rounds 20 --plans 64")
+  run_command("avenue.txt --before {file} -q --rounds 40 --plans 128")
 }
 
 test "the search's best is compared with the timings before" with scenarios {
   set_time_limit(120s)
-  with_timings(() => {
+  with_elm(() => {
     expect search_against("today.txt") == CommandResult { stdout: retimed_report.utf8_lossy() }
   })
 }
 
 test "timings are kept if the search only matches them" with scenarios {
   set_time_limit(120s)
-  with_timings(() => {
+  with_elm(() => {
     expect search_against("report.txt") == CommandResult { stdout: kept_report.utf8_lossy() }
   })
 }
 
 test "better timings aren't kept if their cycle is outside the range" with scenarios {
   set_time_limit(120s)
-  with_timings(() => {
-    write_file("avenue.txt", mill_and_oak.replace("cycle 60 120", "cycle 170 180"))
+  with_elm(() => {
+    write_file("avenue.txt", elm.replace("cycle 50 50", "cycle 80 80"))
     expect search_against("report.txt")
       == CommandResult { stdout: out_of_range_report.utf8_lossy() }
   })
@@ -230,7 +243,7 @@ test "the range for keeping is the office's own, with both its ends" with scenar
 }
 
 test "a kept report is all for the timings before, and the search is the usual one" with scenarios {
-  with_timings(() => {
+  with_elm(() => {
     kept = run_command("avenue.txt --before report.txt --rounds 2 --plans 2")
     expect kept.stderr == run_command("avenue.txt --rounds 2 --plans 2").stderr
     expect kept.stdout == kept_report.utf8_lossy()
@@ -388,11 +401,9 @@ test "a sixth of a vehicle that waits behind flowing traffic is a queue of 1 m" 
   })
 }
 
-const two_reports: [u8] = embed "../test/two-reports.out"
-
 test "a file with two reports is refused by both options" with scenarios {
-  files = [("avenue.txt", elm.bytes), ("both.txt", two_reports)]
-  scenarios.run(main, autostart: false, files: files, () => {
+  with_elm(() => {
+    write_file("both.txt", two_reports)
     for option in ["--timings", "--before"] {
       expect run_command("avenue.txt {option} both.txt") == CommandResult {
         exit_code: 1,
@@ -433,7 +444,7 @@ test "a search that can't fit the range says what cycle it needs" with scenarios
     for options in ["", " --before typed.txt -q"] {
       expect run_command("junction.txt{options}") == CommandResult {
         exit_code: 1,
-        stderr: "greenwave: junction.txt:3: the search needs a cycle of 54 s for this intersection, but the longest allowed is 30 s\n",
+        stderr: "greenwave: junction.txt:3: the search needs a cycle of 45 s for this intersection, but the longest allowed is 30 s\n",
       }
     }
   })

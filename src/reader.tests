@@ -45,7 +45,8 @@ test "every part of a description is read" {
     ],
   }
 
-  expect result.shortest_cycle() == (5 + 4 + 12 + 4 + 5 + 4) + (20 + 4 + 5 + 4)
+  expect result.needs(0).shortest_cycle() == (5 + 4 + 12 + 4) + (5 + 4 + 20 + 4)
+  expect result.shortest_cycle() == 60
 }
 
 test "each number is read into its own intersection and approach" (seed: u32) {
@@ -68,9 +69,9 @@ test mistake_after {
   "speed 40", "speed 120"              => "accepted"
   "cycle 60 120", "cycle 60"           => "3: write `cycle SHORTEST LONGEST`"
   "60 120", "60 59"                    => "3: the longest cycle has to be a whole number from 60 to 600"
-  "60 120", "60 66"                    => "6: the search needs a cycle of 67 s for this intersection, but the longest allowed is 66 s"
+  "60 120", "40 57"                    => "6: the search needs a cycle of 58 s for this intersection, but the longest allowed is 57 s"
   "avenue 18", "avenue 200"            => "13: the search needs a cycle of 217 s for this intersection, but the longest allowed is 120 s"
-  "60 120", "60 67"                    => "accepted"
+  "60 120", "40 58"                    => "accepted"
   "times", "# times"                   => "6: `times` has to come before the intersections"
   " 07:30 09:00", ""                   => "4: `times` needs at least a start and an end"
   "07:30", "7:00"                      => "4: 7:00 isn't later than the time before it"

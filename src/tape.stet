@@ -38,7 +38,7 @@ pub type Layout {
 
 pub fn lay_out(road: Road) -> (Layout, List<Row>) {
   // By `timing.few_are_green_together`, this many intersections can share an exit, and what leaves
-  // them in a second fits in a u16.
+  // them in a second fits in a u16. A turn's one lane passes no more than the through lanes do.
   var most_leaving = 0
   for way in road.ways {
     most_leaving =

@@ -10,6 +10,9 @@
 //     right turn                                  ============
 //
 // Each green is followed by the clearance, which is the yellow and all-red time.
+//
+// In the other half, all that's in a right turn's path is stopped for the left turn that comes from
+// its right. So it may go then too, or go only then.
 import ./compass { Heading, Side, Signal, Turn }
 
 pub const max_cycle = 600
@@ -34,7 +37,10 @@ pub fn Needs.walk_beside(self, heading: Heading) -> Int {
 }
 
 fn Needs.shortest_through(self, heading: Heading) -> Int {
-  if @uses(heading, :right) { return @walk_beside(heading) + @clearance + @min_green }
+  if @uses(heading, :right) and not @uses(heading.coming_from_right(), :left) {
+    return @walk_beside(heading) + @clearance + @min_green
+  }
+
   max(@walk_beside(heading), if @uses(heading, :through) { @min_green } else { 0 })
 }
 
@@ -118,6 +124,8 @@ fn nearest_left(needs: Needs, wish: Choice, heading: Heading, half: Int) -> Left
 // A green that comes once in each cycle. It may run on past the cycle's end, into the next.
 pub data Green { start: Int, seconds: Int }
 
+const never_green = Green { start: 0, seconds: 0 }
+
 pub fn Green.end(self, cycle: Cycle) -> Int { (@start + @seconds - 1) % cycle + 1 }
 
 pub fn Green.covers(self, second: Size, cycle: Cycle) -> Bool {
@@ -138,24 +146,37 @@ pub fn Timing.is_green(self, signal: Signal, second: Size) -> Bool {
   @green(signal).covers(second, @cycle)
 }
 
-// These greens are counted from the start of the avenue's half, so none of them wraps around.
+// These greens are counted from the start of the avenue's half, so only a side street's right turn
+// can run on into the next cycle.
 fn Timing.local_green(self, signal: Signal) -> Green {
   match signal {
-    :vehicles(heading, turn) if not @needs.uses(heading, turn) => Green { start: 0, seconds: 0 }
+    :vehicles(heading, turn) if not @needs.uses(heading, turn) => never_green
     :vehicles(heading, :left) => @left_green(heading)
     :vehicles(heading, :through) => @through_green(heading)
-    :vehicles(heading, :right) => {
-      through = @through_green(heading)
-      held = @needs.walk_beside(heading) + @needs.clearance
-      Green { start: through.start + held, seconds: through.seconds - held }
-    }
-    :walkers(side) => {
-      heading = side.traffic_beside()
-      through = @through_green(heading)
-      if not @needs.uses(heading, :right) { return through }
-      Green { ..through, seconds: @needs.walk_beside(heading) }
-    }
+    :vehicles(heading, :right) => @right_and_walk(heading).0
+    :walkers(side) => @right_and_walk(side.traffic_beside()).1
   }
+}
+
+// Returns the greens of a right turn and of the crosswalk that it turns across. A signal only has
+// one green in a cycle, so if the turn's two chances don't join up, it takes the longer.
+fn Timing.right_and_walk(self, heading: Heading) -> (Green, Green) {
+  through = @through_green(heading)
+  if not @needs.uses(heading, :right) { return (never_green, through) }
+
+  walk = Green { ..through, seconds: @needs.walk_beside(heading) }
+  held = walk.seconds + @needs.clearance
+  own = Green { start: through.start + held, seconds: through.seconds - held }
+  other = heading.coming_from_right()
+  left = @left_green(other)
+  do_join = left.seconds > 0
+    and not @choice.lefts[Int(heading.opposite())].goes_last
+    and not @choice.lefts[Int(other)].goes_last
+  if do_join {
+    return (Green { ..own, seconds: own.seconds + @needs.clearance + left.seconds }, walk)
+  }
+
+  if left.seconds > own.seconds { (left, through) } else { (own, walk) }
 }
 
 fn Timing.half_start(self, heading: Heading) -> Int {
@@ -191,6 +212,19 @@ pub proof fn conflicts_are_kept_apart(
 ) {
   require compass.conflicts(a, b), now <= later <= now + timing.needs.clearance
   claim not (timing.is_green(a, now) and timing.is_green(b, later))
+
+  (first, second) = (timing.local_green(a), timing.local_green(b))
+  prove take_turns(first, second, timing.needs.clearance, timing.cycle)
+    or take_turns(second, first, timing.needs.clearance, timing.cycle)
+    or first.seconds == 0
+    or second.seconds == 0
+}
+
+// Whether the second green comes after the first and before it comes round again, with the
+// clearance on both sides.
+spec fn take_turns(first: Green, second: Green, clearance: Int, cycle: Int) -> Bool {
+  first.start + first.seconds + clearance <= second.start
+    and second.start + second.seconds + clearance <= first.start + cycle
 }
 
 // Each crosswalk stays green for as long as it takes to cross, in every cycle.
@@ -229,20 +263,22 @@ spec fn green_count(timing: Timing, turn: Turn, second: Size) -> Int {
   Heading.all.count(heading => may_drive(timing, heading, turn, second))
 }
 
-// At most two through movements and two turns are green together.
+// At most four movements are green together, and at most two of them go straight on.
 pub proof fn few_are_green_together(timing: Timing, second: Size) {
   claim green_count(timing, :through, second) <= 2
-  claim green_count(timing, :left, second) + green_count(timing, :right, second) <= 2
+  claim Turn.all.sum(turn => green_count(timing, turn, second)) <= 4
 
   prove every a: Heading {
     every b: Heading {
       every turn: Turn {
         every other: Turn {
-          if a.is_on_avenue() != b.is_on_avenue() or a != b and turn is :left and other is :right {
+          if compass.conflicts(:vehicles(a, turn), :vehicles(b, other)) {
             not (may_drive(timing, a, turn, second) and may_drive(timing, b, other, second))
           }
         }
       }
     }
+  } by {
+    conflicts_are_kept_apart(timing, :vehicles(a, turn), :vehicles(b, other), second, second)
   }
 }

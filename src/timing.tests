@@ -15,18 +15,30 @@ fn choice(offset: Int, avenue_half: Int, left: Int, goes_last: Bool) -> Choice {
 }
 
 test "the shortest cycle has every minimum and every clearance" {
-  expect busy_corner().shortest_cycle() == (5 + 4 + 10 + 4 + 5 + 4) + (5 + 4 + 20 + 4 + 5 + 4)
+  expect busy_corner().shortest_cycle() == (5 + 4 + 10 + 4) + (5 + 4 + 20 + 4)
+  no_lefts = Needs { ..busy_corner(), is_used: [[false, true, true]; 4] }
+  expect no_lefts.shortest_cycle() == (10 + 4 + 5 + 4) + (20 + 4 + 5 + 4)
   no_turns = Needs { ..busy_corner(), is_used: [[false, true, false]; 4] }
   expect no_turns.shortest_cycle() == 10 + 4 + 20 + 4
 }
 
-test "a left turn goes first, and a right turn waits for the crosswalk" {
+test "a left turn goes first, and a right turn waits for the crosswalk and runs on with a left" {
   timing = Timing.nearest(busy_corner(), 100, choice(0, 55, 8, false))
   expect timing.green(:vehicles(:westbound, :left)) == Green { start: 0, seconds: 8 }
   expect timing.green(:vehicles(:eastbound, :through)) == Green { start: 12, seconds: 39 }
   expect timing.green(:walkers(:south)) == Green { start: 12, seconds: 10 }
-  expect timing.green(:vehicles(:eastbound, :right)) == Green { start: 26, seconds: 25 }
+  expect timing.green(:vehicles(:eastbound, :right)) == Green { start: 26, seconds: 37 }
+  expect timing.green(:vehicles(:northbound, :left)) == Green { start: 55, seconds: 8 }
   expect timing.green(:walkers(:east)) == Green { start: 67, seconds: 20 }
+  expect timing.green(:vehicles(:northbound, :right)) == Green { start: 91, seconds: 17 }
+}
+
+test "a right turn whose two chances don't join up takes the longer" {
+  timing = Timing.nearest(busy_corner(), 100, choice(0, 55, 8, true))
+  expect timing.green(:walkers(:south)) == Green { start: 0, seconds: 10 }
+  expect timing.green(:vehicles(:eastbound, :right)) == Green { start: 14, seconds: 25 }
+  expect timing.green(:vehicles(:northbound, :right)) == timing.green(:vehicles(:westbound, :left))
+  expect timing.green(:walkers(:east)) == Green { start: 55, seconds: 29 }
 }
 
 test "a left turn may go last, and a green may run into the next cycle" {
@@ -39,8 +51,8 @@ test "a left turn may go last, and a green may run into the next cycle" {
 
 test "a wish that would squeeze a crosswalk is cut back" {
   timing = Timing.nearest(busy_corner(), 100, choice(0, 95, 90, false))
-  expect timing.choice.avenue_half == 58
-  expect timing.choice.lefts.map(left => left.seconds) == [31, 31, 5, 5]
+  expect timing.choice.avenue_half == 67
+  expect timing.choice.lefts.map(left => left.seconds) == [49, 49, 5, 5]
 }
 
 test "a turn that nobody makes gives its time to the others" {

@@ -1,9 +1,9 @@
 #!/bin/sh
 # Runs a few rounds on the long avenue, where every lane of a batch has its own plan and queues.
-# The expected timings and delays came from the first SIMD version, which worked on every cell in
-# every second.
+# The expected timings and delays came from a build whose Trials.delays made a plain run of every
+# plan, with no SIMD lanes.
 set -eu
 
 "$PROGRAM" "$(dirname "$0")/../examples/long-peak.txt" --rounds 4 --quiet > out
-grep -qx 'Delay: 7,684.0 vehicle-hours, against 11,104.1 after the first round' out
-test "$(cksum < out)" = '2417147086 29796'
+grep -qx 'Delay: 1,652.4 vehicle-hours, against 2,335.1 after the first round' out
+test "$(cksum < out)" = '2874941347 30694'
