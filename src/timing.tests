@@ -78,12 +78,12 @@ fn random_wish(edit rng: random.Rng, cycle: Cycle) -> Choice {
   wish
 }
 
-test "any right turn can go with the other road's left turn, whatever else has a share" (
+test "any right turn can go with either of the other road's lefts, whatever else has a share" (
   is_used: [[Bool; 3]; 4],
   heading: Heading,
   seed: u32,
 ) {
-  other = heading.after(:left)
+  other = heading.after(each(Turn.left, :right))
   var needs = Needs { ..busy_corner(), is_used }, rng = random.new(seed)
   needs.is_used[Int(heading)][Int(Turn.right)] = true
   needs.is_used[Int(other)][Int(Turn.left)] = true

@@ -1,11 +1,11 @@
 #!/bin/sh
 # Runs the default search on a T junction that only carries its traffic if a right turn goes with
-# the other road's left turn. Timings typed by hand have 20.2 vehicle-hours, on any heading.
+# the other road's left turn. The office's timings for the first have 20.2 vehicle-hours.
 set -eu
 
 # The headings are the right turn's, the left turn's, the one that goes straight on, and the missing
 # side's.
-expect_as_good_as_typed() {
+expect_flowing() {
   "$PROGRAM" - --quiet --seed "$6" > out <<END
 times 7:00 8:00
 intersection A
@@ -22,7 +22,13 @@ END
   fi
 }
 
-expect_as_good_as_typed northbound westbound eastbound southbound 'avenue 18 street 10' 1
-expect_as_good_as_typed southbound eastbound westbound northbound 'avenue 18 street 10' 2
-expect_as_good_as_typed eastbound northbound southbound westbound 'avenue 10 street 18' 3
-expect_as_good_as_typed westbound southbound northbound eastbound 'avenue 10 street 18' 4
+expect_flowing northbound westbound eastbound southbound 'avenue 18 street 10' 1
+expect_flowing southbound eastbound westbound northbound 'avenue 18 street 10' 2
+expect_flowing eastbound northbound southbound westbound 'avenue 10 street 18' 3
+expect_flowing westbound southbound northbound eastbound 'avenue 10 street 18' 4
+
+# A right turn doesn't meet the other road's other left turn either.
+expect_flowing northbound eastbound westbound southbound 'avenue 18 street 10' 5
+expect_flowing southbound westbound eastbound northbound 'avenue 18 street 10' 6
+expect_flowing eastbound southbound northbound westbound 'avenue 10 street 18' 7
+expect_flowing westbound northbound southbound eastbound 'avenue 10 street 18' 8
