@@ -290,7 +290,7 @@ pub fn random_plan(edit rng: random.Rng, avenue: Avenue) -> Plan {
   for _ in avenue.intersections {
     var lefts = [LeftTurn { seconds: 0, goes_last: false }; 4]
     for edit left in lefts {
-      left = LeftTurn { seconds: rng.below(20), goes_last: rng.chance(0.5) }
+      left = LeftTurn { seconds: rng.between(-10, 19), goes_last: rng.chance(0.5) }
     }
 
     wishes.push(Choice { offset: rng.below(cycle), avenue_half: rng.below(cycle), lefts })

@@ -205,7 +205,8 @@ fn vary(edit wishes: [Choice], cycle: Cycle, edit rng: random.Rng) {
       wishes[at].offset += step
       wishes[at].avenue_half -= step
     }
-    :left_length => wishes[at].lefts[rng.below(4)].seconds += nudge(edit rng, 3)
+    // A long step can close the slot of a left turn that nobody makes.
+    :left_length => wishes[at].lefts[rng.below(4)].seconds += step
     :left_order => {
       edit left = wishes[at].lefts[rng.below(4)]
       left.goes_last = not left.goes_last

@@ -12,7 +12,8 @@
 // Each green is followed by the clearance, which is the yellow and all-red time.
 //
 // In the other half, all that's in a right turn's path is stopped for the left turn that comes from
-// its right. So it may go then too, or go only then.
+// its right. So it may go then too, or go only then. If nobody makes that left turn, its slot may
+// still be kept, so that the right turn can go with the other road's other left.
 import ./compass { Heading, Side, Signal, Turn }
 
 pub const max_cycle = 600
@@ -54,9 +55,41 @@ fn Needs.shortest_half(self, heading: Heading) -> Int {
   max(@shortest_pair(heading), @shortest_pair(heading.opposite()))
 }
 
-pub fn Needs.shortest_cycle(self) -> Int {
-  @shortest_half(:eastbound) + @shortest_half(:northbound)
+fn Needs.both_halves(self) -> Int { @shortest_half(:eastbound) + @shortest_half(:northbound) }
+
+// A left turn that nobody makes may have a slot, if a right turn can then go with the opposite
+// left.
+fn Needs.has_slot(self, heading: Heading, is_wanted: [Bool; 4]) -> Bool {
+  may_have = @uses(heading.opposite(), :left) and @uses(heading.after(:right), :right)
+  @uses(heading, :left) or may_have and is_wanted[Int(heading)]
 }
+
+// Counts each left turn that has a slot as used.
+fn Needs.with_slots(self, is_wanted: [Bool; 4]) -> Needs {
+  var result = self
+  result.is_used[0][0] = @has_slot(:eastbound, is_wanted)
+  result.is_used[1][0] = @has_slot(:westbound, is_wanted)
+  result.is_used[2][0] = @has_slot(:northbound, is_wanted)
+  result.is_used[3][0] = @has_slot(:southbound, is_wanted)
+  result
+}
+
+// Returns the slots that give the shortest cycle. Each road has at most one that's optional.
+fn Needs.tightest_slots(self) -> [Bool; 4] {
+  claim every other: [Bool; 4] {
+    @with_slots(result).both_halves() <= @with_slots(other).both_halves()
+  }
+
+  var best = [false; 4]
+  for slots in [[true, true, false, false], [false, false, true, true], [true; 4]] {
+    if @with_slots(slots).both_halves() < @with_slots(best).both_halves() { best = slots }
+  }
+
+  best
+}
+
+// No Timing of this intersection has a shorter cycle, though greens in another order may.
+pub fn Needs.shortest_cycle(self) -> Int { @with_slots(@tightest_slots()).both_halves() }
 
 // The longest green for a left turn that still leaves the oncoming traffic its minimum.
 fn Needs.longest_left(self, heading: Heading, half: Int) -> Int {
@@ -68,6 +101,10 @@ pub data LeftTurn { seconds: Int, goes_last: Bool }
 // What the search may vary. `offset` is when the avenue's half starts, on the clock that all the
 // intersections share.
 pub data Choice { offset: Int, avenue_half: Int, lefts: [LeftTurn; 4] }
+
+fn Choice.slots(self) -> [Bool; 4] {
+  [@lefts[0].seconds > 0, @lefts[1].seconds > 0, @lefts[2].seconds > 0, @lefts[3].seconds > 0]
+}
 
 fn Choice.half(self, cycle: Cycle, heading: Heading) -> Int {
   if heading.is_on_avenue() { @avenue_half } else { cycle - @avenue_half }
@@ -81,32 +118,37 @@ spec fn left_fits(needs: Needs, left: LeftTurn, heading: Heading, half: Int) -> 
   }
 }
 
+spec fn choice_fits(needs: Needs, cycle: Cycle, choice: Choice) -> Bool {
+  needs.shortest_half(:eastbound) <= choice.avenue_half <= cycle - needs.shortest_half(:northbound)
+    and every heading: Heading {
+      left_fits(needs, choice.lefts[Int(heading)], heading, choice.half(cycle, heading))
+    }
+}
+
 pub type Timing {
   pub readonly needs: Needs,
   pub readonly cycle: Cycle,
   pub readonly choice: Choice,
 }
   claim 0 <= @choice.offset < @cycle
-  claim @needs.shortest_half(:eastbound) <= @choice.avenue_half
-  claim @choice.avenue_half <= @cycle - @needs.shortest_half(:northbound)
-  claim every heading: Heading {
-    left_fits(@needs, @choice.lefts[Int(heading)], heading, @choice.half(@cycle, heading))
-  }
+  claim choice_fits(@needs.with_slots(@choice.slots()), @cycle, @choice)
 
 // Returns the safe timing that's nearest to what was wished for.
 pub fn Timing.nearest(needs: Needs, cycle: Cycle, wish: Choice) -> Timing {
   require needs.shortest_cycle() <= cycle
   claim result.needs == needs and result.cycle == cycle
 
+  var planned = needs.with_slots(wish.slots())
+  if planned.both_halves() > cycle { planned = needs.with_slots(needs.tightest_slots()) }
   avenue_half = wish.avenue_half.clamp(
-    needs.shortest_half(:eastbound),
-    cycle - needs.shortest_half(:northbound),
+    planned.shortest_half(:eastbound),
+    cycle - planned.shortest_half(:northbound),
   )
   lefts = [
-    nearest_left(needs, wish, :eastbound, avenue_half),
-    nearest_left(needs, wish, :westbound, avenue_half),
-    nearest_left(needs, wish, :northbound, cycle - avenue_half),
-    nearest_left(needs, wish, :southbound, cycle - avenue_half),
+    nearest_left(planned, wish, :eastbound, avenue_half),
+    nearest_left(planned, wish, :westbound, avenue_half),
+    nearest_left(planned, wish, :northbound, cycle - avenue_half),
+    nearest_left(planned, wish, :southbound, cycle - avenue_half),
   ]
   offset = wish.offset.floor_mod(cycle)
   Timing { needs, cycle, choice: Choice { offset, avenue_half, lefts } }
@@ -246,6 +288,9 @@ pub proof fn walkers_get_their_time(timing: Timing, side: Side, cycles: u32, ste
 pub proof fn nearest_keeps_a_timing(timing: Timing) {
   claim Timing.nearest(timing.needs, timing.cycle, timing.choice) == timing
 }
+
+// A search that's refused couldn't have made a plan in the range.
+pub proof fn none_is_shorter(timing: Timing) { claim timing.needs.shortest_cycle() <= timing.cycle }
 
 // Nobody is left at a light that never changes.
 pub proof fn drivers_get_a_green(timing: Timing, heading: Heading, turn: Turn) {

@@ -63,6 +63,24 @@ test "a turn that nobody makes gives its time to the others" {
   expect timing.green(:walkers(:south)) == Green { start: 0, seconds: 51 }
 }
 
+test "an unused left turn's slot may be kept for a right turn, and is if nothing else fits" {
+  is_used = [[true, true, false], [false, true, false], [false, false, true], [false; 3]]
+  needs = Needs { ..busy_corner(), is_used }
+  right: Signal = :vehicles(:northbound, :right)
+  kept = Timing.nearest(needs, 100, choice(0, 55, 8, true))
+  expect kept.green(:vehicles(:westbound, :left)).seconds == 0
+  expect kept.green(:vehicles(:eastbound, :through)) == Green { start: 0, seconds: 39 }
+
+  closed = Timing.nearest(needs, 100, choice(0, 55, 0, true))
+  expect closed.green(:vehicles(:eastbound, :through)) == Green { start: 0, seconds: 51 }
+  expect closed.green(right) == Green { start: 79, seconds: 17 }
+
+  expect needs.shortest_cycle() == (5 + 4 + 10 + 4) + (20 + 4)
+  tight = Timing.nearest(needs, 47, choice(0, 55, 0, true))
+  expect tight.green(right) == Green { start: 14, seconds: 5 }
+  expect tight.green(:vehicles(:eastbound, :left)) == tight.green(right)
+}
+
 test "a safe choice is left as it is" (wish: Choice, is_used: [[Bool; 3]; 4], spare: u8) {
   needs = Needs { ..busy_corner(), is_used }
   timing = Timing.nearest(needs, needs.shortest_cycle() + spare, wish)

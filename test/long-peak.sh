@@ -5,5 +5,5 @@
 set -eu
 
 "$PROGRAM" "$(dirname "$0")/../examples/long-peak.txt" --rounds 4 --quiet > out
-grep -qx 'Delay: 1,652.4 vehicle-hours, against 2,335.1 after the first round' out
-test "$(cksum < out)" = '2874941347 30694'
+grep -qx 'Delay: 1,670.3 vehicle-hours, against 2,335.1 after the first round' out
+test "$(cksum < out)" = '3056757292 30605'
