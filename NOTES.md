@@ -30,6 +30,7 @@ None.
 - Arrivals are even within a period, with no random bunching.
 - The search gives no green to a turn with a share of 0, or to a side that's `none`. A side whose
   arrivals are all 0 still needs its greens. Every intersection has all four crosswalks.
+- A right turn meets neither of the other road's left turns, so the search lets it go with either.
 - No traffic moves during the clearance, and it moves at the full rate from a green's first second.
   The clearance also follows each crossing time.
 - A stopped vehicle takes up 7 m. A block has at least three cells, and a bay is rounded to whole
