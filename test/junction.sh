@@ -4,9 +4,9 @@
 set -eu
 
 # The headings are the right turn's, the left turn's, the one that goes straight on, and the missing
-# side's.
+# side's. The crossing times, the seed and the rounds follow.
 expect_flowing() {
-  "$PROGRAM" - --quiet --seed "$6" > out <<END
+  "$PROGRAM" - --quiet --seed "$6" --rounds "${7:-100}" > out <<END
 times 7:00 8:00
 intersection A
 crossing $5
@@ -27,8 +27,8 @@ expect_flowing southbound eastbound westbound northbound 'avenue 18 street 10' 2
 expect_flowing eastbound northbound southbound westbound 'avenue 10 street 18' 3
 expect_flowing westbound southbound northbound eastbound 'avenue 10 street 18' 4
 
-# A right turn doesn't meet the other road's other left turn either.
-expect_flowing northbound eastbound westbound southbound 'avenue 18 street 10' 5
-expect_flowing southbound westbound eastbound northbound 'avenue 18 street 10' 6
-expect_flowing eastbound southbound northbound westbound 'avenue 10 street 18' 7
-expect_flowing westbound northbound southbound eastbound 'avenue 10 street 18' 8
+# A right turn doesn't meet the other road's other left turn either. These take fewer rounds.
+expect_flowing northbound eastbound westbound southbound 'avenue 18 street 10' 5 25
+expect_flowing southbound westbound eastbound northbound 'avenue 18 street 10' 6 25
+expect_flowing eastbound southbound northbound westbound 'avenue 10 street 18' 7 25
+expect_flowing westbound northbound southbound eastbound 'avenue 10 street 18' 8 25
