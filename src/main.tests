@@ -3,6 +3,26 @@ import random
 import server/scenarios { CommandResult, run_command, write_file }
 import ./samples { elm, mill_and_oak, roomy_timings, t_junction, typed_timings }
 
+const reports = embed "../test/reports/"
+
+type Files = List<(Text, Text)>  // Each one's name and text.
+
+// Runs a scene on a machine that has just these files.
+fn with_files(files: Files, scene: fn()) {
+  on_disk = files.map(((name, text)) => (name[..], text.bytes))
+  scenarios.run(main, autostart: false, files: on_disk, scene)
+}
+
+// Returns the text of test/reports/NAME.out.
+fn saved(name: Str) -> Text {
+  (_, bytes) =
+    reports.first_where(((file, _)) => file == "{name}.out") else panic("no report has that name")
+  bytes.utf8_lossy()
+}
+
+// The result of a command that prints that report, and nothing else.
+fn prints(name: Str) -> CommandResult { CommandResult { stdout: saved(name) } }
+
 const jammed = """
   speed 36
   lanes 1
@@ -23,23 +43,15 @@ const jammed = """
     southbound none
   """
 
-const jammed_report: [u8] = embed "../test/jammed.out"
-
-fn with_tool(scene: fn()) {
-  bad = jammed.replace("block 60", "block sixty")
-  scenarios.run(main, autostart: false, files: [("jammed", jammed), ("bad", bad.bytes)], scene)
-}
-
 test "the whole report" with scenarios {
-  with_tool(() => {
-    expect run_command("jammed --rounds 2 --plans 3 -q")
-      == CommandResult { stdout: jammed_report.utf8_lossy() }
+  with_files([("jammed", jammed)], () => {
+    expect run_command("jammed --rounds 2 --plans 3 -q") == prints("jammed")
   })
 }
 
 test "progress goes to standard error, and the description may come from standard input"
     with scenarios {
-  with_tool(() => {
+  with_files([], () => {
     result = run_command("- --rounds 2 --plans 1", input: jammed)
     expect result.exit_code == 0
       and result.stdout.starts_with("Best of 2 plans for 08:00 to 08:04\n")
@@ -48,7 +60,7 @@ test "progress goes to standard error, and the description may come from standar
 }
 
 test "a run may cover just part of the file's times" with scenarios {
-  with_tool(() => {
+  with_files([("jammed", jammed)], () => {
     result = run_command("jammed --from 8:01 --to 8:03 --rounds 1 --plans 1")
     lines = result.stdout.lines()
     expect lines[0] == "Best of 1 plan for 08:01 to 08:03"
@@ -63,7 +75,7 @@ test "a run may cover just part of the file's times" with scenarios {
 }
 
 test "each mistake has its message and exit code" with scenarios {
-  with_tool(() => {
+  with_files([("jammed", jammed), ("bad", jammed.replace("block 60", "block sixty"))], () => {
     expect run_command("bad") == CommandResult {
       exit_code: 1,
       stderr: "greenwave: bad:11: `block` has to be a whole number from 30 to 100000\n",
@@ -76,23 +88,11 @@ test "each mistake has its message and exit code" with scenarios {
   })
 }
 
-const saved_report: [u8] = embed "../test/saved.out"
-const typed_report: [u8] = embed "../test/typed.out"
-
-fn with_timings(scene: fn()) {
-  scenarios.run(main, autostart: false, () => {
-    write_file("avenue.txt", mill_and_oak)
-    write_file("report.txt", saved_report)
-    write_file("today.txt", typed_timings)
-    scene()
-  })
-}
-
 fn after_two_lines(report: Str) -> Text { report.lines()[2..].join("\n") + "\n" }
 
 test "a saved report's timings are run with no search or progress" with scenarios {
-  with_timings(() => {
-    rest = after_two_lines(saved_report.utf8_lossy())
+  with_files([("avenue.txt", mill_and_oak), ("report.txt", saved("mill-searched"))], () => {
+    rest = after_two_lines(saved("mill-searched"))
     for ignored in ["", " --rounds 1000000 --plans 7 --seed 9"] {
       expect run_command("avenue.txt --timings report.txt{ignored}") == CommandResult {
         stdout: "Given timings for 07:00 to 07:12\nDelay: 1.5 vehicle-hours\n{rest}",
@@ -102,8 +102,8 @@ test "a saved report's timings are run with no search or progress" with scenario
 }
 
 test "timings typed by hand are run as written, for part of the times" with scenarios {
-  with_timings(() => {
-    expected = CommandResult { stdout: typed_report.utf8_lossy() }
+  with_files([("avenue.txt", mill_and_oak)], () => {
+    expected = prints("mill-typed-part")
     expect run_command("avenue.txt --timings - --from 7:04 --to 7:11", input: typed_timings)
       == expected
     write_file("latin.txt", concat([[0xe9, '\n'], typed_timings]))
@@ -116,7 +116,7 @@ test "any report reads back to the same figures and chart" (seed: u32) with scen
   set_time_limit(120s)
   var rng = random.new(seed)
   described = samples.description(samples.random_avenue(edit rng))
-  scenarios.run(main, autostart: false, files: [("avenue.txt", described.bytes)], () => {
+  with_files([("avenue.txt", described)], () => {
     found = run_command("avenue.txt --from 8:01 --rounds 1 --plans 2 -q").stdout
     again = run_command("avenue.txt --from 8:01 --timings -", input: found).stdout
     expect again.lines()[1] == found.lines()[1].cut_text(", against").0
@@ -125,8 +125,11 @@ test "any report reads back to the same figures and chart" (seed: u32) with scen
 }
 
 test "timings that can't be used have their messages and exit codes" with scenarios {
-  with_timings(() => {
-    write_file("today.txt", typed_timings.replace("(10)", "(12)"))
+  files: Files = [
+    ("avenue.txt", mill_and_oak),
+    ("today.txt", typed_timings.replace("(10)", "(12)")),
+  ]
+  with_files(files, () => {
     expect run_command("avenue.txt --timings today.txt") == CommandResult {
       exit_code: 1,
       stderr: "greenwave: today.txt:9: southbound through: 70-80 lasts 10 s, and not 12\n",
@@ -151,48 +154,31 @@ test "timings that can't be used have their messages and exit codes" with scenar
   })
 }
 
-const retimed_report: [u8] = embed "../test/retimed.out"
-const kept_report: [u8] = embed "../test/kept.out"
-const out_of_range_report: [u8] = embed "../test/out-of-range.out"
-const compared_report: [u8] = embed "../test/compared.out"
-
-const two_reports: [u8] = embed "../test/two-reports.out"
-
-// The first of the two reports has timings that were typed by hand, and the second has the best.
-fn with_elm(scene: fn()) {
-  lines = two_reports.utf8_lossy().lines().map(line => "{line}\n")
-  scenarios.run(main, autostart: false, () => {
-    write_file("avenue.txt", elm)
-    write_file("today.txt", lines[..42].join(""))
-    write_file("report.txt", lines[42..].join(""))
-    scene()
-  })
-}
-
-fn search_against(file: Str) -> CommandResult {
-  run_command("avenue.txt --before {file} -q --rounds 40 --plans 128")
-}
+// This is enough to find the best plan for one intersection.
+const full_search = "-q --rounds 40 --plans 128"
 
 test "the search's best is compared with the timings before" with scenarios {
   set_time_limit(120s)
-  with_elm(() => {
-    expect search_against("today.txt") == CommandResult { stdout: retimed_report.utf8_lossy() }
+  with_files([("avenue.txt", elm), ("today.txt", saved("elm-typed"))], () => {
+    expect run_command("avenue.txt --before today.txt {full_search}") == prints("elm-retimed")
   })
 }
 
 test "timings are kept if the search only matches them" with scenarios {
   set_time_limit(120s)
-  with_elm(() => {
-    expect search_against("report.txt") == CommandResult { stdout: kept_report.utf8_lossy() }
+  with_files([("avenue.txt", elm), ("report.txt", saved("elm-best"))], () => {
+    expect run_command("avenue.txt --before report.txt {full_search}") == prints("elm-kept")
   })
 }
 
 test "better timings aren't kept if their cycle is outside the range" with scenarios {
   set_time_limit(120s)
-  with_elm(() => {
-    write_file("avenue.txt", elm.replace("cycle 50 50", "cycle 80 80"))
-    expect search_against("report.txt")
-      == CommandResult { stdout: out_of_range_report.utf8_lossy() }
+  files: Files = [
+    ("avenue.txt", elm.replace("cycle 50 50", "cycle 80 80")),
+    ("report.txt", saved("elm-best")),
+  ]
+  with_files(files, () => {
+    expect run_command("avenue.txt --before report.txt {full_search}") == prints("elm-out-of-range")
   })
 }
 
@@ -207,57 +193,50 @@ test "the range for keeping is the office's own, with both its ends" with scenar
       northbound right 100 arrivals 0
       southbound none
     """
-  with_timings(() => {
-    write_file(
-      "today.txt",
-      """
-        TIMINGS
-        All the lights share a cycle of 30 s
-        Intersection
-        Corner eastbound - - 0-10 south side 14-24
-        westbound - - - north side 14-24
-        northbound - - 0-10 east side 14-24
-        southbound - - - west side 14-24
-        """,
-    )
-    for (range, title) in [
-      ("29 60", "Timings kept"),
-      ("30 60", "Timings kept"),
-      ("31 60", "Best of"),
+  typed = """
+    TIMINGS
+    All the lights share a cycle of 30 s
+    Intersection
+    Corner eastbound - - 0-10 south side 14-24
+    westbound - - - north side 14-24
+    northbound - - 0-10 east side 14-24
+    southbound - - - west side 14-24
+    """
+  with_files([("30.txt", typed)], () => {
+    search = "- --rounds 1 --plans 1"
+    write_file("60.txt", run_command(search, input: "cycle 60 60\n{empty}").stdout)
+    for (file, range, title) in [
+      ("30.txt", "29 60", "Timings kept"),
+      ("30.txt", "30 60", "Timings kept"),
+      ("30.txt", "31 60", "Best of"),
+      ("60.txt", "30 60", "Timings kept"),
+      ("60.txt", "30 59", "Best of"),
     ] {
-      write_file("avenue.txt", "cycle {range}\n{empty}")
-      expect run_command("avenue.txt --before today.txt --rounds 1 --plans 1").stdout
-        .starts_with(title)
-    }
-
-    write_file(
-      "today.txt",
-      run_command("- --rounds 1 --plans 1", input: "cycle 60 60\n{empty}").stdout,
-    )
-    for (range, title) in [("30 60", "Timings kept"), ("30 59", "Best of")] {
-      write_file("avenue.txt", "cycle {range}\n{empty}")
-      expect run_command("avenue.txt --before today.txt --rounds 1 --plans 1").stdout
-        .starts_with(title)
+      result = run_command("{search} --before {file}", input: "cycle {range}\n{empty}")
+      expect result.stdout.starts_with(title)
     }
   })
 }
 
 test "a kept report is all for the timings before, and the search is the usual one" with scenarios {
-  with_elm(() => {
+  with_files([("avenue.txt", elm), ("report.txt", saved("elm-best"))], () => {
     kept = run_command("avenue.txt --before report.txt --rounds 2 --plans 2")
     expect kept.stderr == run_command("avenue.txt --rounds 2 --plans 2").stderr
-    expect kept.stdout == kept_report.utf8_lossy()
+    expect kept.stdout == saved("elm-kept")
     expect run_command("avenue.txt --timings -", input: kept.stdout)
       == run_command("avenue.txt --timings report.txt")
   })
 }
 
 test "two files are compared, and the report is for --timings even if it's worse" with scenarios {
-  with_timings(() => {
-    write_file("avenue.txt", mill_and_oak.replace("cycle 60 120", "cycle 60 90"))
-    write_file("edited.txt", typed_timings.replace("24-30 north side 70-20", "- north side 0-100"))
+  files: Files = [
+    ("avenue.txt", mill_and_oak.replace("cycle 60 120", "cycle 60 90")),
+    ("edited.txt", typed_timings.replace("24-30 north side 70-20", "- north side 0-100")),
+    ("report.txt", saved("mill-searched")),
+  ]
+  with_files(files, () => {
     expect run_command("avenue.txt --timings edited.txt --before report.txt")
-      == CommandResult { stdout: compared_report.utf8_lossy() }
+      == prints("mill-compared")
   })
 }
 
@@ -280,8 +259,7 @@ const unsafe_timings = """
 
 test "timings before are checked ahead of any search, and both files' problems are listed"
     with scenarios {
-  with_timings(() => {
-    write_file("today.txt", unsafe_timings)
+  with_files([("avenue.txt", mill_and_oak), ("today.txt", unsafe_timings)], () => {
     faults = """
       greenwave: today.txt:8: Mill Street: the east side crosswalk gets 11 s, but its crossing time is 12 s
       greenwave: today.txt:10: Oak: eastbound through and northbound left are 3 s apart, but the clearance is 4 s
@@ -307,18 +285,12 @@ test "timings before are checked ahead of any search, and both files' problems a
   })
 }
 
-const longer_report: [u8] = embed "../test/longer.out"
-const shorter_report: [u8] = embed "../test/shorter.out"
-const same_cycle_report: [u8] = embed "../test/same-cycle.out"
-const scaled_compared_report: [u8] = embed "../test/scaled-compared.out"
-
 test "timings are scaled to a longer or a shorter cycle, and that report reads back"
     with scenarios {
-  with_timings(() => {
-    expect run_command("avenue.txt --timings today.txt --cycle 130")
-      == CommandResult { stdout: longer_report.utf8_lossy() }
+  with_files([("avenue.txt", mill_and_oak), ("today.txt", typed_timings)], () => {
+    expect run_command("avenue.txt --timings today.txt --cycle 130") == prints("mill-longer")
     span = "--from 7:04 --to 7:11"
-    shorter = shorter_report.utf8_lossy()
+    shorter = saved("mill-shorter")
     expect run_command("avenue.txt --timings - --cycle 80 {span}", input: roomy_timings)
       == CommandResult { stdout: shorter }
     expect run_command("avenue.txt --timings - {span}", input: shorter)
@@ -327,18 +299,22 @@ test "timings are scaled to a longer or a shorter cycle, and that report reads b
 }
 
 test "the file's own cycle changes nothing" with scenarios {
-  with_timings(() => {
+  with_files([("avenue.txt", mill_and_oak), ("today.txt", typed_timings)], () => {
     for option in ["", " --cycle 100"] {
-      expect run_command("avenue.txt --timings today.txt{option}")
-        == CommandResult { stdout: same_cycle_report.utf8_lossy() }
+      expect run_command("avenue.txt --timings today.txt{option}") == prints("mill-typed")
     }
   })
 }
 
 test "the timings before are never scaled" with scenarios {
-  with_timings(() => {
+  files: Files = [
+    ("avenue.txt", mill_and_oak),
+    ("today.txt", typed_timings),
+    ("report.txt", saved("mill-searched")),
+  ]
+  with_files(files, () => {
     expect run_command("avenue.txt --timings report.txt --cycle 93 --before report.txt")
-      == CommandResult { stdout: scaled_compared_report.utf8_lossy() }
+      == prints("mill-scaled-compared")
 
     // On this cycle they would be unsafe.
     result =
@@ -348,7 +324,7 @@ test "the timings before are never scaled" with scenarios {
 }
 
 test "--cycle needs --timings, and a number from 1 to 600" with scenarios {
-  with_timings(() => {
+  with_files([("avenue.txt", mill_and_oak), ("today.txt", typed_timings)], () => {
     for others in ["", " --before today.txt"] {
       expect run_command("avenue.txt{others} --cycle 110")
         == CommandResult { exit_code: 2, stderr: "greenwave: --cycle needs --timings\n" }
@@ -367,13 +343,16 @@ test "--cycle needs --timings, and a number from 1 to 600" with scenarios {
 }
 
 test "timings that are unsafe, before or after scaling, aren't run" with scenarios {
-  with_timings(() => {
-    write_file("unsafe.txt", unsafe_timings)
+  files: Files = [
+    ("avenue.txt", mill_and_oak),
+    ("unsafe.txt", unsafe_timings),
+    ("tight.txt", roomy_timings.replace("east side 158-187", "east side 158-186")),
+  ]
+  with_files(files, () => {
     refused = run_command("avenue.txt --timings unsafe.txt")
     expect refused.exit_code == 1
     expect run_command("avenue.txt --timings unsafe.txt --cycle 200") == refused
 
-    write_file("tight.txt", roomy_timings.replace("east side 158-187", "east side 158-186"))
     fault = "greenwave: tight.txt:6: Mill Street: the east side crosswalk gets 11 s, but its crossing time is 12 s (scaled from 200 s to 80 s)\n"
     expect run_command("avenue.txt --timings tight.txt --cycle 80")
       == CommandResult { exit_code: 1, stderr: fault }
@@ -381,8 +360,6 @@ test "timings that are unsafe, before or after scaling, aren't run" with scenari
       == CommandResult { exit_code: 1, stderr: fault + refused.stderr }
   })
 }
-
-const flowing_report: [u8] = embed "../test/flowing.out"
 
 test "a sixth of a vehicle that waits behind flowing traffic is a queue of 1 m" with scenarios {
   burst = """
@@ -395,15 +372,13 @@ test "a sixth of a vehicle that waits behind flowing traffic is a queue of 1 m" 
     northbound none
     southbound none
     """
-  report = flowing_report.utf8_lossy()
-  scenarios.run(main, autostart: false, files: [("avenue.txt", burst.bytes)], () => {
-    expect run_command("avenue.txt --timings -", input: report) == CommandResult { stdout: report }
+  with_files([("avenue.txt", burst)], () => {
+    expect run_command("avenue.txt --timings -", input: saved("burst")) == prints("burst")
   })
 }
 
 test "a file with two reports is refused by both options" with scenarios {
-  with_elm(() => {
-    write_file("both.txt", two_reports)
+  with_files([("avenue.txt", elm), ("both.txt", saved("elm-typed") + saved("elm-best"))], () => {
     for option in ["--timings", "--before"] {
       expect run_command("avenue.txt {option} both.txt") == CommandResult {
         exit_code: 1,
@@ -413,34 +388,29 @@ test "a file with two reports is refused by both options" with scenarios {
   })
 }
 
-const junction_report: [u8] = embed "../test/junction.out"
-const short_junction_report: [u8] = embed "../test/junction-short.out"
-const scaled_junction_report: [u8] = embed "../test/junction-scaled.out"
-
-fn with_junction(settings: Str, scene: fn()) {
-  scenarios.run(main, autostart: false, () => {
-    write_file("junction.txt", "{settings}\n{t_junction}")
-    write_file("typed.txt", junction_report)
-    write_file("short.txt", short_junction_report)
-    scene()
-  })
-}
-
 test "safe timings are run, even if no plan of the search's would fit the range" with scenarios {
-  with_junction(each("", "cycle 40 50", "cycle 20 30"), () => {
+  files: Files = [
+    ("junction.txt", "{each("", "cycle 40 50", "cycle 20 30")}\n{t_junction}"),
+    ("typed.txt", saved("junction-typed")),
+    ("short.txt", saved("junction-short")),
+  ]
+  with_files(files, () => {
     for (options, report) in [
-      ("typed.txt", junction_report),
-      ("short.txt", short_junction_report),
-      ("short.txt --cycle 90 --before typed.txt --to 7:10", scaled_junction_report),
+      ("typed.txt", "junction-typed"),
+      ("short.txt", "junction-short"),
+      ("short.txt --cycle 90 --before typed.txt --to 7:10", "junction-scaled"),
     ] {
-      expect run_command("junction.txt --timings {options}")
-        == CommandResult { stdout: report.utf8_lossy() }
+      expect run_command("junction.txt --timings {options}") == prints(report)
     }
   })
 }
 
 test "a search that can't fit the range says what cycle it needs" with scenarios {
-  with_junction("cycle 20 30", () => {
+  files: Files = [
+    ("junction.txt", "cycle 20 30\n{t_junction}"),
+    ("typed.txt", saved("junction-typed")),
+  ]
+  with_files(files, () => {
     for options in ["", " --before typed.txt -q"] {
       expect run_command("junction.txt{options}") == CommandResult {
         exit_code: 1,
@@ -462,8 +432,7 @@ test "the cycle range makes no difference to given timings" (seed: u32) with sce
   timetable = Timetable.of(samples.random_plan(edit rng, avenue))
   longest = rng.between(1, avenue.shortest_cycle() + 10)
   options = "--timings a{each("", " --cycle 600", " --before a")}"
-  scenarios.run(main, autostart: false, () => {
-    write_file("a", report.timings(avenue, timetable))
+  with_files([("a", report.timings(avenue, timetable))], () => {
     result = run_in_range(avenue, rng.between(1, longest), longest, options)
     expect result.exit_code == 0 and result == run_in_range(avenue, 1, max_cycle, options)
   })
@@ -475,7 +444,7 @@ test "the cycle that a refused search asks for is the least that it accepts" (se
   var rng = random.new(seed)
   avenue = samples.random_avenue(edit rng)
   options = "--rounds 2 --plans 3"
-  scenarios.run(main, autostart: false, () => {
+  with_files([], () => {
     message = run_in_range(avenue, 1, 1, options).stderr
     rest = message.cut_text("a cycle of ").1 else panic("no search fits in 1 s")
     needed = rest.cut(' ').0.to_int() else panic("the message has a number")
@@ -486,25 +455,9 @@ test "the cycle that a refused search asks for is the least that it accepts" (se
   })
 }
 
-const school_report: [u8] = embed "../test/school.out"
-const short_school_report: [u8] = embed "../test/school-short.out"
-
-// `before` has today's cycle, the avenue's green and the walk across it.
-fn retime_school(cycle: Int, until: Str, hourly: Int, before: (Int, Str, Str)) -> CommandResult {
-  (cycle_before, green, walk) = before
-  write_file(
-    "today.txt",
-    """
-      TIMINGS
-      All the lights share a cycle of {cycle_before} s.
-      Intersection
-      School eastbound - {green} - south side {green}
-      westbound - - - north side {green}
-      northbound - - - east side {walk}
-      southbound - - - west side {walk}
-      """,
-  )
-  run_command("- --before today.txt -q --rounds 40 --plans 128", input: """
+// A crossing between blocks, whose walk is shorter than `min-green`.
+fn school(cycle: Int, until: Str, hourly: Int) -> Text {
+  """
     min-green 20
     cycle {cycle} {cycle}
     times 7:00 {until}
@@ -514,21 +467,37 @@ fn retime_school(cycle: Int, until: Str, hourly: Int, before: (Int, Str, Str)) -
     westbound none
     northbound none
     southbound none
-    """)
+    """
+}
+
+fn school_timings(cycle: Int, green: Str, walk: Str) -> Text {
+  """
+    TIMINGS
+    All the lights share a cycle of {cycle} s.
+    Intersection
+    School eastbound - {green} - south side {green}
+    westbound - - - north side {green}
+    northbound - - - east side {walk}
+    southbound - - - west side {walk}
+    """
 }
 
 test "a school crossing only holds up the avenue for its walk" with scenarios {
   set_time_limit(120s)
-  scenarios.run(main, autostart: false, () => {
-    expect retime_school(60, "8:00", 2200, (60, "25-57", "1-21"))
-      == CommandResult { stdout: school_report.utf8_lossy() }
-  })
+  with_files(
+    [("avenue.txt", school(60, "8:00", 2200)), ("today.txt", school_timings(60, "25-57", "1-21"))],
+    () => {
+      expect run_command("avenue.txt --before today.txt {full_search}") == prints("school")
+    },
+  )
 }
 
 test "a school crossing's cycle only needs room for its walk" with scenarios {
   set_time_limit(120s)
-  scenarios.run(main, autostart: false, () => {
-    expect retime_school(38, "7:10", 1500, (48, "0-20", "24-44"))
-      == CommandResult { stdout: short_school_report.utf8_lossy() }
-  })
+  with_files(
+    [("avenue.txt", school(38, "7:10", 1500)), ("today.txt", school_timings(48, "0-20", "24-44"))],
+    () => {
+      expect run_command("avenue.txt --before today.txt {full_search}") == prints("school-short")
+    },
+  )
 }
