@@ -47,6 +47,24 @@ pub const typed_timings = """
 
   """
 
+// Timings that cut a walk short at Mill Street, and three clearances at Oak.
+pub const unsafe_timings = """
+  Read from the controllers on 4 January.
+
+  TIMINGS
+  All the lights share a cycle of 100 s.
+  Intersection Approach Left Through Right Crosswalk Walk
+  Mill Street eastbound 0-8 12-50 12-50 south side 84-96
+    westbound 0-8 12-50 - north side 84-96
+    northbound 54-66 54-66 54-66 east side 84-95
+    southbound - 70-80 (10) - west side 84-96
+  Oak eastbound - 2-52 14-52 south side 2-10
+    westbound 56-62 2-62 - north side 2-62
+    northbound 82-99 - 82-98 east side 66-78
+    southbound - - - west side 66-78
+
+  """
+
 // Timings with enough seconds to spare that they're still safe on a cycle of 80 s.
 pub const roomy_timings = """
   TIMINGS
@@ -76,6 +94,27 @@ pub const elm = """
     northbound  arrivals 240 360
     southbound  arrivals 180 240
 
+  """
+
+// Its one block backs up within a few minutes.
+pub const jammed = """
+  speed 36
+  lanes 1
+  cycle 60 60
+  times 8:00 8:02 8:04
+  intersection Mill
+    crossing avenue 10 street 10
+    eastbound right 10 arrivals 1800 900
+    westbound
+    northbound none
+    southbound left 100 arrivals 120 120
+  block 60
+  intersection Oak
+    crossing avenue 40 street 10
+    eastbound
+    westbound none
+    northbound arrivals 300 300
+    southbound none
   """
 
 // It only carries its traffic if the northbound right turn goes with the westbound left.

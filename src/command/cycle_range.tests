@@ -1,0 +1,76 @@
+// The description's `cycle` range, which binds a search but not given timings.
+import random
+import server/scenarios { CommandResult, run_command }
+import ../avenue { Avenue, Settings }
+import ../main { Files, prints, saved, with_files }
+import ../report
+import ../samples { t_junction }
+import ../timetable { Timetable }
+import ../timing { Cycle, max_cycle }
+
+test "safe timings are run, even if no plan of the search's would fit the range" with scenarios {
+  files: Files = [
+    ("junction.txt", "{each("", "cycle 40 50", "cycle 20 30")}\n{t_junction}"),
+    ("typed.txt", saved("junction-typed")),
+    ("short.txt", saved("junction-short")),
+  ]
+  with_files(files, () => {
+    for (options, report) in [
+      ("typed.txt", "junction-typed"),
+      ("short.txt", "junction-short"),
+      ("short.txt --cycle 90 --before typed.txt --to 7:10", "junction-scaled"),
+    ] {
+      expect run_command("junction.txt --timings {options}") == prints(report)
+    }
+  })
+}
+
+test "a search that can't fit the range says what cycle it needs" with scenarios {
+  files: Files = [
+    ("junction.txt", "cycle 20 30\n{t_junction}"),
+    ("typed.txt", saved("junction-typed")),
+  ]
+  with_files(files, () => {
+    for options in ["", " --before typed.txt -q"] {
+      expect run_command("junction.txt{options}") == CommandResult {
+        exit_code: 1,
+        stderr: "greenwave: junction.txt:3: the search needs a cycle of 45 s for this intersection, but the longest allowed is 30 s\n",
+      }
+    }
+  })
+}
+
+fn run_in_range(avenue: Avenue, shortest: Cycle, longest: Cycle, options: Str) -> CommandResult {
+  settings = Settings { ..avenue.settings, shortest_cycle: shortest, longest_cycle: longest }
+  run_command("- --to 8:01 -q {options}", input: samples.description(Avenue { ..avenue, settings }))
+}
+
+test "the cycle range makes no difference to given timings" (seed: u32) with scenarios {
+  set_time_limit(120s)
+  var rng = random.new(seed)
+  avenue = samples.random_avenue(edit rng)
+  timetable = Timetable.of(samples.random_plan(edit rng, avenue))
+  longest = rng.between(1, avenue.shortest_cycle() + 10)
+  options = "--timings a{each("", " --cycle 600", " --before a")}"
+  with_files([("a", report.timings(avenue, timetable))], () => {
+    result = run_in_range(avenue, rng.between(1, longest), longest, options)
+    expect result.exit_code == 0 and result == run_in_range(avenue, 1, max_cycle, options)
+  })
+}
+
+test "the cycle that a refused search asks for is the least that it accepts" (seed: u32)
+    with scenarios {
+  set_time_limit(120s)
+  var rng = random.new(seed)
+  avenue = samples.random_avenue(edit rng)
+  options = "--rounds 2 --plans 3"
+  with_files([], () => {
+    message = run_in_range(avenue, 1, 1, options).stderr
+    rest = message.cut_text("a cycle of ").1 else panic("no search fits in 1 s")
+    needed = rest.cut(' ').0.to_int() else panic("the message has a number")
+    expect run_in_range(avenue, 1, needed, options).stdout.contains("a cycle of {needed} s.")
+    refused = run_in_range(avenue, 1, needed - 1, options)
+    expect refused.exit_code == 1 and refused.stdout.is_empty()
+    expect refused.stderr.contains("the search needs a cycle of {needed} s")
+  })
+}
