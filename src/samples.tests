@@ -129,6 +129,66 @@ pub const t_junction = """
 
   """
 
+// At Ferry, the northbound right turn can only go with a left turn if a spare slot is kept.
+pub const quay_and_ferry = """
+  times 07:00 07:10 07:20
+
+  intersection Quay
+    crossing avenue 12 street 8
+    eastbound   left 10 right 10 arrivals 700 900
+    westbound   right 5
+    northbound  arrivals 120 150
+    southbound  none
+  block 150
+  intersection Ferry
+    crossing avenue 18 street 10
+    eastbound   left 40
+    westbound   arrivals 700 900
+    northbound  right 100 arrivals 450 550
+    southbound  none
+
+  """
+
+// A slow road with none of the usual settings, and a short bay that overflows.
+pub const slow_quay = """
+  speed 20
+  lanes 1
+  saturation 1900
+  clearance 3
+  min-green 7
+  times 16:00 16:30 17:10
+
+  intersection Quay
+    crossing avenue 12 street 8
+    eastbound   arrivals 900 300
+    westbound
+    northbound  lanes 2 arrivals 400 200
+    southbound  none
+  block 80
+  intersection Ferry
+    crossing avenue 12 street 8
+    eastbound   left 25 bay 15
+    westbound   arrivals 500 300
+    northbound  none
+    southbound  none
+
+  """
+
+pub const slow_quay_timings = """
+  TIMINGS
+  All the lights share a cycle of 70 s.
+  Intersection  Approach    Left   Through  Right  Crosswalk   Walk
+  Quay          eastbound   -      0-48     -      south side  0-48
+                westbound   -      0-48     -      north side  0-48
+                northbound  -      51-67    -      east side   51-67
+                southbound  -      -        -      west side   51-67
+  Ferry         eastbound   14-21  14-66    -      south side  14-66
+                westbound   -      24-66    -      north side  24-66
+                northbound  -      -        -      east side   69-11
+                southbound  -      -        -      west side   69-11
+
+  """
+
 // Two intersections, with traffic only on the avenue and no turns. At 36 km/h a cell is 10 m long.
 pub fn straight_pair(block: Int, hourly: Int, until: Str) -> Avenue {
   reader.read_avenue("""

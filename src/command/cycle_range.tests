@@ -4,7 +4,7 @@ import server/scenarios { CommandResult, run_command }
 import ../avenue { Avenue, Settings }
 import ../main { Files, prints, saved, with_files }
 import ../report
-import ../samples { t_junction }
+import ../samples { quay_and_ferry, slow_quay, slow_quay_timings, t_junction }
 import ../timetable { Timetable }
 import ../timing { Cycle, max_cycle }
 
@@ -36,6 +36,26 @@ test "a search that can't fit the range says what cycle it needs" with scenarios
         exit_code: 1,
         stderr: "greenwave: junction.txt:3: the search needs a cycle of 45 s for this intersection, but the longest allowed is 30 s\n",
       }
+    }
+  })
+}
+
+test "the cycle that a refused search needs allows for a spare slot" with scenarios {
+  described = quay_and_ferry.replace("left 10 ", "").replace("westbound   right 5", "westbound")
+  with_files([("avenue.txt", "cycle 30 40\n{described}")], () => {
+    expect run_command("avenue.txt -q") == CommandResult {
+      exit_code: 1,
+      stderr: "greenwave: avenue.txt:11: the search needs a cycle of 45 s for this intersection, but the longest allowed is 40 s\n",
+    }
+  })
+}
+
+test "a range that has its longest first is a mistake, even with --timings" with scenarios {
+  described = slow_quay.replace("times", "cycle 60 59\ntimes")
+  with_files([("avenue.txt", described), ("today.txt", slow_quay_timings)], () => {
+    expect run_command("avenue.txt --timings today.txt") == CommandResult {
+      exit_code: 1,
+      stderr: "greenwave: avenue.txt:6: the longest cycle has to be a whole number from 60 to 600\n",
     }
   })
 }

@@ -2,7 +2,7 @@
 import random
 import server/scenarios { CommandResult, run_command, write_file }
 import ../main { Files, prints, saved, with_files }
-import ../samples { elm, mill_and_oak, typed_timings }
+import ../samples { elm, mill_and_oak, slow_quay, slow_quay_timings, typed_timings }
 
 fn after_two_lines(report: Str) -> Text { report.lines()[2..].join("\n") + "\n" }
 
@@ -25,6 +25,13 @@ test "timings typed by hand are run as written, for part of the times" with scen
     write_file("latin.txt", concat([[0xe9, '\n'], typed_timings]))
     expect run_command("- --timings latin.txt --from 7:04 --to 7:11", input: mill_and_oak)
       == expected
+  })
+}
+
+test "timings are run with the avenue's own settings, and a full bay backs up its block"
+    with scenarios {
+  with_files([("avenue.txt", slow_quay), ("today.txt", slow_quay_timings)], () => {
+    expect run_command("avenue.txt --timings today.txt") == prints("slow-quay-typed")
   })
 }
 

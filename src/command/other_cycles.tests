@@ -1,7 +1,9 @@
 // `--cycle`, which scales given timings.
 import server/scenarios { CommandResult, run_command }
 import ../main { Files, prints, saved, with_files }
-import ../samples { mill_and_oak, roomy_timings, typed_timings, unsafe_timings }
+import ../samples {
+  mill_and_oak, roomy_timings, slow_quay, slow_quay_timings, typed_timings, unsafe_timings,
+}
 
 test "timings are scaled to a longer or a shorter cycle, and that report reads back"
     with scenarios {
@@ -76,5 +78,23 @@ test "timings that are unsafe, before or after scaling, aren't run" with scenari
       == CommandResult { exit_code: 1, stderr: fault }
     expect run_command("avenue.txt --timings tight.txt --cycle 80 --before unsafe.txt")
       == CommandResult { exit_code: 1, stderr: fault + refused.stderr }
+  })
+}
+
+test "a shorter cycle is held to the avenue's own clearance and min-green" with scenarios {
+  with_files([("avenue.txt", slow_quay), ("today.txt", slow_quay_timings)], () => {
+    expect run_command("avenue.txt --timings today.txt --cycle 60") == CommandResult {
+      exit_code: 1,
+      stderr: """
+        greenwave: today.txt:8: Ferry: eastbound left gets 6 s, but min-green is 7 s (scaled from 70 s to 60 s)
+        greenwave: today.txt:8: Ferry: eastbound through and the east side crosswalk are 2 s apart, but the clearance is 3 s (scaled from 70 s to 60 s)
+        greenwave: today.txt:8: Ferry: eastbound through and the west side crosswalk are 2 s apart, but the clearance is 3 s (scaled from 70 s to 60 s)
+        greenwave: today.txt:9: Ferry: westbound through and the east side crosswalk are 2 s apart, but the clearance is 3 s (scaled from 70 s to 60 s)
+        greenwave: today.txt:9: Ferry: westbound through and the west side crosswalk are 2 s apart, but the clearance is 3 s (scaled from 70 s to 60 s)
+        greenwave: today.txt:10: Ferry: the east side crosswalk gets 10 s, but its crossing time is 12 s (scaled from 70 s to 60 s)
+        greenwave: today.txt:11: Ferry: the west side crosswalk gets 10 s, but its crossing time is 12 s (scaled from 70 s to 60 s)
+
+        """,
+    }
   })
 }

@@ -1,11 +1,20 @@
 // The search, and its report.
 import server/scenarios { run_command }
 import ../main { full_search, prints, with_files }
-import ../samples { jammed }
+import ../samples { jammed, quay_and_ferry }
 
 test "the whole report" with scenarios {
   with_files([("jammed", jammed)], () => {
     expect run_command("jammed --rounds 2 --plans 3 -q") == prints("jammed")
+  })
+}
+
+// Any change to the search's path is likely to change this report.
+test "a seed always leads to the same plan" with scenarios {
+  set_time_limit(120s)
+  with_files([], () => {
+    expect run_command("- -q --rounds 20 --plans 64 --seed 3", input: quay_and_ferry)
+      == prints("quay-searched")
   })
 }
 

@@ -1,7 +1,7 @@
 // `--from` and `--to`.
 import server/scenarios { CommandResult, run_command }
-import ../main { with_files }
-import ../samples { jammed }
+import ../main { prints, with_files }
+import ../samples { jammed, slow_quay, slow_quay_timings }
 
 test "a run may cover just part of the file's times" with scenarios {
   with_files([("jammed", jammed)], () => {
@@ -14,6 +14,23 @@ test "a run may cover just part of the file's times" with scenarios {
         exit_code: 2,
         stderr: "greenwave: --from and --to have to be times in order, from 08:00 to 08:04\n",
       }
+    }
+  })
+}
+
+test "a run starts with an empty road, whatever had queued before --from" with scenarios {
+  quiet_later = slow_quay.replace(" 300\n", " 0\n").replace(" 200\n", " 0\n")
+  with_files([("avenue.txt", quiet_later), ("today.txt", slow_quay_timings)], () => {
+    expect run_command("avenue.txt --timings today.txt --before today.txt --from 16:30 --to 16:35")
+      == prints("slow-quay-empty")
+  })
+}
+
+test "--to can't be after the last of several periods" with scenarios {
+  with_files([("avenue.txt", slow_quay)], () => {
+    expect run_command("avenue.txt -q --to 17:11") == CommandResult {
+      exit_code: 2,
+      stderr: "greenwave: --from and --to have to be times in order, from 16:00 to 17:10\n",
     }
   })
 }
