@@ -205,7 +205,7 @@ fn vary(edit wishes: [Choice], cycle: Cycle, edit rng: random.Rng) {
       wishes[at].offset += step
       wishes[at].avenue_half -= step
     }
-    // A long step can close the slot of a left turn that nobody makes.
+    // This also opens or closes a spare slot.
     :left_length => wishes[at].lefts[rng.below(4)].seconds += step
     :left_order => {
       edit left = wishes[at].lefts[rng.below(4)]

@@ -11,9 +11,13 @@
 //
 // Each green is followed by the clearance, which is the yellow and all-red time.
 //
-// In the other half, all that's in a right turn's path is stopped for the left turn that comes from
-// its right. So it may go then too, or go only then. If nobody makes that left turn, its slot may
-// still be kept, so that the right turn can go with the other road's other left.
+// The time that's set aside for a left turn is its *slot*. All that's in a right turn's path is
+// stopped during one of the other half's slots, that of the left turn that comes from its right. So
+// the right turn may go then too, or go only then.
+//
+// Every left turn that somebody makes has a slot. One that nobody makes may have a *spare* slot, in
+// which its own light stays red. That lets the right turn go with the other road's other left turn.
+import arrays
 import ./compass { Heading, Side, Signal, Turn }
 
 pub const max_cycle = 600
@@ -37,91 +41,115 @@ pub fn Needs.walk_beside(self, heading: Heading) -> Int {
   if heading.is_on_avenue() { @to_cross_street } else { @to_cross_avenue }
 }
 
-fn Needs.shortest_through(self, heading: Heading) -> Int {
-  if @uses(heading, :right) and not @uses(heading.coming_from_right(), :left) {
+// Which left turns have a slot.
+type Slots { by_heading: [Bool; 4] }
+
+fn Slots.has(self, heading: Heading) -> Bool { @by_heading[Int(heading)] }
+
+// A spare slot is only of use if there's a right turn to go in it, and a left turn to go with.
+fn Needs.allows_spare_slot(self, heading: Heading) -> Bool {
+  @uses(heading.opposite(), :left) and @uses(heading.after(:right), :right)
+}
+
+fn Needs.gives_slot(self, heading: Heading, wanted: Slots) -> Bool {
+  @uses(heading, :left) or wanted.has(heading) and @allows_spare_slot(heading)
+}
+
+// Adds the slots that are needed, and leaves out any spare one that's of no use.
+fn Needs.nearest_slots(self, wanted: Slots) -> Slots {
+  Slots {
+    by_heading: [
+      @gives_slot(:eastbound, wanted),
+      @gives_slot(:westbound, wanted),
+      @gives_slot(:northbound, wanted),
+      @gives_slot(:southbound, wanted),
+    ],
+  }
+}
+
+// A right turn that has no slot to go in needs time of its own, after the walk.
+fn Needs.shortest_through(self, slots: Slots, heading: Heading) -> Int {
+  if @uses(heading, :right) and not slots.has(heading.coming_from_right()) {
     return @walk_beside(heading) + @clearance + @min_green
   }
 
   max(@walk_beside(heading), if @uses(heading, :through) { @min_green } else { 0 })
 }
 
-// The least time in which a heading and the oncoming left turn can both be served.
-fn Needs.shortest_pair(self, heading: Heading) -> Int {
-  left = if @uses(heading.opposite(), :left) { @min_green + @clearance } else { 0 }
-  left + @shortest_through(heading) + @clearance
+// The least time for a heading and the oncoming left turn's slot.
+fn Needs.shortest_pair(self, slots: Slots, heading: Heading) -> Int {
+  slot = if slots.has(heading.opposite()) { @min_green + @clearance } else { 0 }
+  slot + @shortest_through(slots, heading) + @clearance
 }
 
-fn Needs.shortest_half(self, heading: Heading) -> Int {
-  max(@shortest_pair(heading), @shortest_pair(heading.opposite()))
+fn Needs.shortest_half(self, slots: Slots, heading: Heading) -> Int {
+  max(@shortest_pair(slots, heading), @shortest_pair(slots, heading.opposite()))
 }
 
-fn Needs.both_halves(self) -> Int { @shortest_half(:eastbound) + @shortest_half(:northbound) }
-
-// A left turn that nobody makes may have a slot, if a right turn can then go with the opposite
-// left.
-fn Needs.has_slot(self, heading: Heading, is_wanted: [Bool; 4]) -> Bool {
-  may_have = @uses(heading.opposite(), :left) and @uses(heading.after(:right), :right)
-  @uses(heading, :left) or may_have and is_wanted[Int(heading)]
+fn Needs.both_halves(self, slots: Slots) -> Int {
+  @shortest_half(slots, :eastbound) + @shortest_half(slots, :northbound)
 }
 
-// Counts each left turn that has a slot as used.
-fn Needs.with_slots(self, is_wanted: [Bool; 4]) -> Needs {
-  var result = self
-  result.is_used[0][0] = @has_slot(:eastbound, is_wanted)
-  result.is_used[1][0] = @has_slot(:westbound, is_wanted)
-  result.is_used[2][0] = @has_slot(:northbound, is_wanted)
-  result.is_used[3][0] = @has_slot(:southbound, is_wanted)
-  result
+// A road has at most one spare slot, since that takes a left turn from the opposite heading.
+fn Needs.slots_with_spares(self, on_avenue: Bool, on_street: Bool) -> Slots {
+  @nearest_slots(Slots { by_heading: [on_avenue, on_avenue, on_street, on_street] })
 }
 
-// Returns the slots that give the shortest cycle. Each road has at most one that's optional.
-fn Needs.tightest_slots(self) -> [Bool; 4] {
-  claim every other: [Bool; 4] {
-    @with_slots(result).both_halves() <= @with_slots(other).both_halves()
-  }
+// Returns the slots that give the shortest cycle. A spare slot may lengthen its own road's half and
+// shorten the other's, so this tries one on neither road, on each and on both. The first wins a
+// tie.
+fn Needs.tightest_slots(self) -> Slots {
+  claim every wanted: Slots { @both_halves(result) <= @both_halves(@nearest_slots(wanted)) }
 
-  var best = [false; 4]
-  for slots in [[true, true, false, false], [false, false, true, true], [true; 4]] {
-    if @with_slots(slots).both_halves() < @with_slots(best).both_halves() { best = slots }
+  var best = @slots_with_spares(false, false)
+  for (on_avenue, on_street) in [(true, false), (false, true), (true, true)] {
+    slots = @slots_with_spares(on_avenue, on_street)
+    if @both_halves(slots) < @both_halves(best) { best = slots }
   }
 
   best
 }
 
 // No Timing of this intersection has a shorter cycle, though greens in another order may.
-pub fn Needs.shortest_cycle(self) -> Int { @with_slots(@tightest_slots()).both_halves() }
+pub fn Needs.shortest_cycle(self) -> Int { @both_halves(@tightest_slots()) }
 
-// The longest green for a left turn that still leaves the oncoming traffic its minimum.
-fn Needs.longest_left(self, heading: Heading, half: Int) -> Int {
-  half - @shortest_through(heading.opposite()) - 2 * @clearance
+// The longest slot for a left turn that still leaves the oncoming traffic its minimum.
+fn Needs.longest_slot(self, slots: Slots, heading: Heading, half: Int) -> Int {
+  half - @shortest_through(slots, heading.opposite()) - 2 * @clearance
 }
 
+// The length of a left turn's slot, and whether it comes after the oncoming traffic.
 pub data LeftTurn { seconds: Int, goes_last: Bool }
+
+fn LeftTurn.has_slot(self) -> Bool { @seconds > 0 }
 
 // What the search may vary. `offset` is when the avenue's half starts, on the clock that all the
 // intersections share.
 pub data Choice { offset: Int, avenue_half: Int, lefts: [LeftTurn; 4] }
 
-fn Choice.slots(self) -> [Bool; 4] {
-  [@lefts[0].seconds > 0, @lefts[1].seconds > 0, @lefts[2].seconds > 0, @lefts[3].seconds > 0]
+fn Choice.slots(self) -> Slots {
+  Slots { by_heading: arrays.map(@lefts, left => left.has_slot()) }
 }
 
 fn Choice.half(self, cycle: Cycle, heading: Heading) -> Int {
   if heading.is_on_avenue() { @avenue_half } else { cycle - @avenue_half }
 }
 
-spec fn left_fits(needs: Needs, left: LeftTurn, heading: Heading, half: Int) -> Bool {
-  if needs.uses(heading, :left) {
-    needs.min_green <= left.seconds <= needs.longest_left(heading, half)
+spec fn left_fits(needs: Needs, choice: Choice, heading: Heading, half: Int) -> Bool {
+  left = choice.lefts[Int(heading)]
+  if left.has_slot() {
+    (needs.uses(heading, :left) or needs.allows_spare_slot(heading))
+      and needs.min_green <= left.seconds <= needs.longest_slot(choice.slots(), heading, half)
   } else {
-    left.seconds == 0 and not left.goes_last
+    not needs.uses(heading, :left) and left.seconds == 0 and not left.goes_last
   }
 }
 
 spec fn choice_fits(needs: Needs, cycle: Cycle, choice: Choice) -> Bool {
-  needs.shortest_half(:eastbound) <= choice.avenue_half <= cycle - needs.shortest_half(:northbound)
+  choice.avenue_half >= needs.shortest_half(choice.slots(), :eastbound)
+    and cycle - choice.avenue_half >= needs.shortest_half(choice.slots(), :northbound)
     and every heading: Heading {
-      left_fits(needs, choice.lefts[Int(heading)], heading, choice.half(cycle, heading))
+      left_fits(needs, choice, heading, choice.half(cycle, heading))
     }
 }
 
@@ -131,35 +159,35 @@ pub type Timing {
   pub readonly choice: Choice,
 }
   claim 0 <= @choice.offset < @cycle
-  claim choice_fits(@needs.with_slots(@choice.slots()), @cycle, @choice)
+  claim choice_fits(@needs, @cycle, @choice)
 
 // Returns the safe timing that's nearest to what was wished for.
 pub fn Timing.nearest(needs: Needs, cycle: Cycle, wish: Choice) -> Timing {
   require needs.shortest_cycle() <= cycle
   claim result.needs == needs and result.cycle == cycle
 
-  var planned = needs.with_slots(wish.slots())
-  if planned.both_halves() > cycle { planned = needs.with_slots(needs.tightest_slots()) }
+  var slots = needs.nearest_slots(wish.slots())
+  if needs.both_halves(slots) > cycle { slots = needs.tightest_slots() }
   avenue_half = wish.avenue_half.clamp(
-    planned.shortest_half(:eastbound),
-    cycle - planned.shortest_half(:northbound),
+    needs.shortest_half(slots, :eastbound),
+    cycle - needs.shortest_half(slots, :northbound),
   )
   lefts = [
-    nearest_left(planned, wish, :eastbound, avenue_half),
-    nearest_left(planned, wish, :westbound, avenue_half),
-    nearest_left(planned, wish, :northbound, cycle - avenue_half),
-    nearest_left(planned, wish, :southbound, cycle - avenue_half),
+    nearest_left(needs, slots, wish, :eastbound, avenue_half),
+    nearest_left(needs, slots, wish, :westbound, avenue_half),
+    nearest_left(needs, slots, wish, :northbound, cycle - avenue_half),
+    nearest_left(needs, slots, wish, :southbound, cycle - avenue_half),
   ]
   offset = wish.offset.floor_mod(cycle)
   Timing { needs, cycle, choice: Choice { offset, avenue_half, lefts } }
 }
 
-fn nearest_left(needs: Needs, wish: Choice, heading: Heading, half: Int) -> LeftTurn {
-  if not needs.uses(heading, :left) { return LeftTurn { seconds: 0, goes_last: false } }
+fn nearest_left(needs: Needs, slots: Slots, wish: Choice, heading: Heading, half: Int) -> LeftTurn {
+  if not slots.has(heading) { return LeftTurn { seconds: 0, goes_last: false } }
   left = wish.lefts[Int(heading)]
   LeftTurn {
     ..left,
-    seconds: left.seconds.clamp(needs.min_green, needs.longest_left(heading, half)),
+    seconds: left.seconds.clamp(needs.min_green, needs.longest_slot(slots, heading, half)),
   }
 }
 
@@ -193,7 +221,7 @@ pub fn Timing.is_green(self, signal: Signal, second: Size) -> Bool {
 fn Timing.local_green(self, signal: Signal) -> Green {
   match signal {
     :vehicles(heading, turn) if not @needs.uses(heading, turn) => never_green
-    :vehicles(heading, :left) => @left_green(heading)
+    :vehicles(heading, :left) => @left_slot(heading)
     :vehicles(heading, :through) => @through_green(heading)
     :vehicles(heading, :right) => @right_and_walk(heading).0
     :walkers(side) => @right_and_walk(side.traffic_beside()).1
@@ -210,33 +238,34 @@ fn Timing.right_and_walk(self, heading: Heading) -> (Green, Green) {
   held = walk.seconds + @needs.clearance
   own = Green { start: through.start + held, seconds: through.seconds - held }
   other = heading.coming_from_right()
-  left = @left_green(other)
-  do_join = left.seconds > 0
+  slot = @left_slot(other)
+  do_join = @choice.lefts[Int(other)].has_slot()
     and not @choice.lefts[Int(heading.opposite())].goes_last
     and not @choice.lefts[Int(other)].goes_last
   if do_join {
-    return (Green { ..own, seconds: own.seconds + @needs.clearance + left.seconds }, walk)
+    return (Green { ..own, seconds: own.seconds + @needs.clearance + slot.seconds }, walk)
   }
 
-  if left.seconds > own.seconds { (left, through) } else { (own, walk) }
+  if slot.seconds > own.seconds { (slot, through) } else { (own, walk) }
 }
 
 fn Timing.half_start(self, heading: Heading) -> Int {
   if heading.is_on_avenue() { 0 } else { @choice.avenue_half }
 }
 
-fn Timing.left_green(self, heading: Heading) -> Green {
+// This is green for whichever turns go in the slot. It lasts no time if there's no slot.
+fn Timing.left_slot(self, heading: Heading) -> Green {
   left = @choice.lefts[Int(heading)]
-  spare = @choice.half(@cycle, heading) - left.seconds - @needs.clearance
+  late_start = @choice.half(@cycle, heading) - left.seconds - @needs.clearance
   Green {
-    start: @half_start(heading) + if left.goes_last { spare } else { 0 },
+    start: @half_start(heading) + if left.goes_last { late_start } else { 0 },
     seconds: left.seconds,
   }
 }
 
 fn Timing.through_green(self, heading: Heading) -> Green {
   oncoming = @choice.lefts[Int(heading.opposite())]
-  taken = if oncoming.seconds > 0 { oncoming.seconds + @needs.clearance } else { 0 }
+  taken = if oncoming.has_slot() { oncoming.seconds + @needs.clearance } else { 0 }
   Green {
     start: @half_start(heading) + if oncoming.goes_last { 0 } else { taken },
     seconds: @choice.half(@cycle, heading) - taken - @needs.clearance,

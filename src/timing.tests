@@ -63,7 +63,7 @@ test "a turn that nobody makes gives its time to the others" {
   expect timing.green(:walkers(:south)) == Green { start: 0, seconds: 51 }
 }
 
-test "an unused left turn's slot may be kept for a right turn, and is if nothing else fits" {
+test "a spare slot may be kept for a right turn, and is if nothing else fits" {
   is_used = [[true, true, false], [false, true, false], [false, false, true], [false; 3]]
   needs = Needs { ..busy_corner(), is_used }
   right: Signal = :vehicles(:northbound, :right)
