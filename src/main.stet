@@ -7,11 +7,11 @@ import io
 import system
 import ./avenue { Avenue, Settings, TimeOfDay, time_text }
 import ./given { Given }
-import ./reader
+import ./reader { Mistake }
 import ./report { Origin }
 import ./road { Road }
 import ./run { Run }
-import ./search { Count, Effort, Search }
+import ./search { Count, Effort, Misfit, Search }
 import ./timetable { Timetable }
 import ./timing { Cycle, max_cycle }
 import ./traffic
@@ -24,7 +24,7 @@ claim before report.timings(shown, timetable) {
 // All that the file says arrives in the report's times is waiting, is on the road or has left. And
 // the delay has each second that any of it spent waiting to enter.
 claim before report.summary(road, outcome, _, _) {
-  any reader.read_avenue(_, _) returned described {
+  any reader.read_avenue(_) returned described {
     outcome.arrived == described.arrivals_between(road.start(), road.end())
       and outcome.arrived == outcome.waiting.sum() + outcome.cells.sum() + outcome.departed
   }
@@ -140,8 +140,11 @@ fn main() -> u8 {
 
   bytes = io.reader_or_stdin(options.file.path()).read_all() catch e { return stop(2, "{e}") }
   text = bytes.utf8() else return stop(1, "{options.file.text()} isn't UTF-8 text")
-  avenue = reader.read_avenue(text, is_for_search: options.timings is none) catch e {
-    return stop(1, "{options.file.text()}:{e.line}: {e.message}")
+  avenue = reader.read_avenue(text) catch e { return refuse(options.file, e) }
+
+  // Only a search has to fit in the `cycle` range. Given timings are run on any cycle.
+  if options.timings is none and search.find_misfit(avenue) is some(misfit) {
+    return refuse(options.file, misfit_mistake(text, avenue.settings, misfit))
   }
 
   var road = Road.of(avenue)
@@ -170,6 +173,17 @@ fn main() -> u8 {
 
 fn stop(exit_code: u8, message: Str) -> u8 {
   io.report(exit_code, "greenwave: {system.unquoted_line(message)}")
+}
+
+fn refuse(file: cli.FileOrDash, mistake: Mistake) -> u8 {
+  stop(1, "{file.text()}:{mistake.line}: {mistake.message}")
+}
+
+fn misfit_mistake(description: Str, settings: Settings, misfit: Misfit) -> Mistake {
+  Mistake {
+    line: reader.intersection_line(description, misfit.intersection),
+    message: "the search needs a cycle of {misfit.needed} s for this intersection, but the longest allowed is {settings.longest_cycle} s",
+  }
 }
 
 fn chosen_span(options: Options, road: Road) -> (TimeOfDay, TimeOfDay)? {

@@ -12,14 +12,9 @@ pub data Mistake { line: Int, message: Text }
 // A line that isn't blank. Its first word is the keyword.
 type Line { number: Int, keyword: Str, words: List<Str> }
 
-// Only a search has to fit in the `cycle` range. Given timings are run on any cycle.
-pub fn read_avenue(text: Str, is_for_search: Bool = true) -> Avenue {
+pub fn read_avenue(text: Str) -> Avenue {
   lines = split_lines(text)
-  var starts = List<Size>()
-  for i, line in lines {
-    if line.keyword == "intersection" { starts.push(i) }
-  }
-
+  starts = intersection_starts(lines)
   first = starts.first() else fail Mistake { line: 1, message: "the avenue has no intersections" }
   (settings, times) = read_header(lines[..first])
   if times.is_empty() {
@@ -32,16 +27,22 @@ pub fn read_avenue(text: Str, is_for_search: Bool = true) -> Avenue {
     add_intersection(edit result, lines[start..end], end == lines.size)
   }
 
-  (needed, allowed) = (result.shortest_cycle(), settings.longest_cycle)
-  if is_for_search and needed > allowed {
-    neediest = result.all_needs().find_max_by(needs => needs.shortest_cycle())
-      else panic("there's an intersection")
-    fail lines[starts[neediest]].mistake(
-      "the search needs a cycle of {needed} s for this intersection, but the longest allowed is {allowed} s"
-    )
+  result
+}
+
+// Returns the number of the line at which an intersection begins, in a description that was read.
+pub fn intersection_line(text: Str, intersection: Size) -> Int {
+  lines = split_lines(text)
+  lines[intersection_starts(lines)[intersection]].number
+}
+
+fn intersection_starts(lines: [Line]) -> List<Size> {
+  var starts = List<Size>()
+  for i, line in lines {
+    if line.keyword == "intersection" { starts.push(i) }
   }
 
-  result
+  starts
 }
 
 fn split_lines(text: Str) -> List<Line> {

@@ -1,7 +1,7 @@
 import random
 import ./samples
 
-const sample = """
+pub const sample = """
   # Two intersections
   speed 40
   cycle 60 120
@@ -55,6 +55,10 @@ test "each number is read into its own intersection and approach" (seed: u32) {
   expect read_avenue(samples.description(written)) == written
 }
 
+test "an intersection's line counts the comments and blank lines before it" {
+  expect intersection_line(sample, 0) == 6 and intersection_line(sample, 1) == 13
+}
+
 test "a file from Windows reads the same" {
   expect read_avenue("\u{feff}" + sample.replace("\n", "\r\n")) == read_avenue(sample)
 }
@@ -69,9 +73,6 @@ test mistake_after {
   "speed 40", "speed 120"              => "accepted"
   "cycle 60 120", "cycle 60"           => "3: write `cycle SHORTEST LONGEST`"
   "60 120", "60 59"                    => "3: the longest cycle has to be a whole number from 60 to 600"
-  "60 120", "40 57"                    => "6: the search needs a cycle of 58 s for this intersection, but the longest allowed is 57 s"
-  "avenue 18", "avenue 200"            => "13: the search needs a cycle of 217 s for this intersection, but the longest allowed is 120 s"
-  "60 120", "40 58"                    => "accepted"
   "times", "# times"                   => "6: `times` has to come before the intersections"
   " 07:30 09:00", ""                   => "4: `times` needs at least a start and an end"
   "07:30", "7:00"                      => "4: 7:00 isn't later than the time before it"

@@ -20,6 +20,18 @@ pub data Effort { rounds: Count, plans_per_round: Count, seed: Int }
 
 pub data Scored { plan: PackedPlan, delay: Int }
 
+// An intersection that needs a longer cycle than the office allows.
+pub data Misfit { intersection: Size, needed: Int }
+
+// Returns why an avenue can't be searched, or none if it can. It names the intersection that needs
+// the most, the first if several do.
+pub fn find_misfit(avenue: Avenue) -> Misfit? {
+  cycles = avenue.all_needs().map(needs => needs.shortest_cycle())
+  intersection = try cycles.find_max_by(cycle => cycle)
+  needed = cycles[intersection]
+  if needed > avenue.settings.longest_cycle { Misfit { intersection, needed } } else { none }
+}
+
 pub type Search {
   effort: Effort,
   trials: Trials,
@@ -33,7 +45,8 @@ pub type Search {
   claim @avenue.asks_for_all(@trials.needs)
   claim every method { identical(@avenue, old @avenue) }
 
-// Runs the first round, which spreads its guesses over all the cycle lengths.
+// Runs the first round, which spreads its guesses over all the cycle lengths. The avenue
+// mustn't have a misfit.
 pub fn Search.start(avenue: Avenue, road: Road, effort: Effort) -> Search {
   claim identical(result.avenue, avenue)
 

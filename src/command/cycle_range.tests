@@ -3,6 +3,7 @@ import random
 import server/scenarios { CommandResult, run_command }
 import ../avenue { Avenue, Settings }
 import ../main { Files, prints, saved, with_files }
+import ../reader { sample }
 import ../report
 import ../samples { quay_and_ferry, slow_quay, slow_quay_timings, t_junction }
 import ../timetable { Timetable }
@@ -31,12 +32,39 @@ test "a search that can't fit the range says what cycle it needs" with scenarios
     ("typed.txt", saved("junction-typed")),
   ]
   with_files(files, () => {
-    for options in ["", " --before typed.txt -q"] {
+    for options in ["", " --before typed.txt -q", " --to noon --before missing.txt"] {
       expect run_command("junction.txt{options}") == CommandResult {
         exit_code: 1,
         stderr: "greenwave: junction.txt:3: the search needs a cycle of 45 s for this intersection, but the longest allowed is 30 s\n",
       }
     }
+  })
+}
+
+fn run_in_range(avenue: Avenue, shortest: Cycle, longest: Cycle, options: Str) -> CommandResult {
+  settings = Settings { ..avenue.settings, shortest_cycle: shortest, longest_cycle: longest }
+  run_command("- --to 8:01 -q {options}", input: samples.description(Avenue { ..avenue, settings }))
+}
+
+fn search_changed_sample(was: Str, now: Str) -> CommandResult {
+  expect sample.contains(was)
+  run_command("- --to 7:01 --rounds 1 --plans 1 -q", input: sample.replace(was, now))
+}
+
+fn refusal(line: Int, needed: Int, allowed: Int) -> CommandResult {
+  CommandResult {
+    exit_code: 1,
+    stderr: "greenwave: -:{line}: the search needs a cycle of {needed} s for this intersection, but the longest allowed is {allowed} s\n",
+  }
+}
+
+test "a search is refused at the intersection that needs the most, the first if several do"
+    with scenarios {
+  with_files([], () => {
+    expect search_changed_sample("60 120", "40 58").exit_code == 0
+    expect search_changed_sample("60 120", "40 57") == refusal(6, 58, 57)
+    expect search_changed_sample("avenue 18", "avenue 200") == refusal(13, 217, 120)
+    expect run_in_range(samples.straight_pair(100, 0, "9:00"), 1, 27, "") == refusal(8, 28, 27)
   })
 }
 
@@ -58,11 +86,6 @@ test "a range that has its longest first is a mistake, even with --timings" with
       stderr: "greenwave: avenue.txt:6: the longest cycle has to be a whole number from 60 to 600\n",
     }
   })
-}
-
-fn run_in_range(avenue: Avenue, shortest: Cycle, longest: Cycle, options: Str) -> CommandResult {
-  settings = Settings { ..avenue.settings, shortest_cycle: shortest, longest_cycle: longest }
-  run_command("- --to 8:01 -q {options}", input: samples.description(Avenue { ..avenue, settings }))
 }
 
 test "the cycle range makes no difference to given timings" (seed: u32) with scenarios {
