@@ -25,7 +25,7 @@ fn lanes_agree(description: Str) -> Bool {
   trials = Trials.new(avenue, road)
 
   // A first round has every length of cycle, and many of its plans jam.
-  shortest = avenue.shortest_cycle()
+  shortest = avenue.first_cycle_to_try()
   early = List.filled_by(width, lane => {
     cycle = shortest + lane * (avenue.settings.longest_cycle - shortest) / (width - 1)
     guess.first_guess(avenue, road, trials.loads, cycle, Wave.all[lane % Wave.all.size])

@@ -124,11 +124,11 @@ pub fn Avenue.all_needs(self) -> List<Needs> {
   List.filled_by(@intersections.size, i => @needs(i))
 }
 
-// The shortest cycle that the office allows and that every intersection can run.
-pub fn Avenue.shortest_cycle(self) -> Int {
-  var shortest: Int = @settings.shortest_cycle
-  for i in 0..@intersections.size { shortest = max(shortest, @needs(i).shortest_cycle()) }
-  shortest
+// The search tries cycles from this one up. Given timings may have a shorter one.
+pub fn Avenue.first_cycle_to_try(self) -> Int {
+  var first: Int = @settings.shortest_cycle
+  for i in 0..@intersections.size { first = max(first, @needs(i).tightest_cycle()) }
+  first
 }
 
 // Reads a time such as 7:30 or 16:05. The day ends at 24:00.

@@ -70,7 +70,7 @@ test "each second of the search's shortest cycle goes to a green that couldn't b
 
   lefts = [LeftTurn { seconds: 0, goes_last: rng.chance(0.5) }; 4]
   wish = Choice { offset: 0, avenue_half: 0, lefts }
-  greens = Greens.of(Timing.nearest(needs, needs.shortest_cycle(), wish))
+  greens = Greens.of(Timing.nearest(needs, needs.tightest_cycle(), wish))
   tight = signals.filter(signal => greens.green(signal).seconds == least_seconds(greens, signal))
   for second in 0..greens.cycle {
     expect tight.any(signal => {

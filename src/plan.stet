@@ -103,7 +103,7 @@ pub fn PackedPlan.wishes(self) -> List<Choice> {
 
 pub fn PackedPlan.unpack(self, needs: [Needs]) -> Plan {
   require needs.size == @choices.size
-  require every site in needs { site.shortest_cycle() <= @cycle }
+  require every site in needs { site.tightest_cycle() <= @cycle }
   claim never panics
 
   Plan.nearest(needs, @cycle, @wishes())

@@ -45,8 +45,8 @@ test "every part of a description is read" {
     ],
   }
 
-  expect result.needs(0).shortest_cycle() == (5 + 4 + 12 + 4) + (5 + 4 + 20 + 4)
-  expect result.shortest_cycle() == 60
+  expect result.needs(0).tightest_cycle() == (5 + 4 + 12 + 4) + (5 + 4 + 20 + 4)
+  expect result.first_cycle_to_try() == 60
 }
 
 test "each number is read into its own intersection and approach" (seed: u32) {

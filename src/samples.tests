@@ -297,7 +297,7 @@ pub fn uneven_avenue(edit rng: random.Rng) -> Avenue {
     })
   }
 
-  result.settings.longest_cycle = mostly_low(edit rng, result.shortest_cycle(), max_cycle)
+  result.settings.longest_cycle = mostly_low(edit rng, result.first_cycle_to_try(), max_cycle)
   result
 }
 
@@ -368,7 +368,7 @@ fn approach_text(approach: Approach) -> Text {
 pub fn similar_plans(edit rng: random.Rng, avenue: Avenue, count: Size) -> List<Plan> {
   road = Road.of(avenue)
   loads = Loads.of(avenue, road)
-  shortest = rng.between(avenue.shortest_cycle(), avenue.settings.longest_cycle)
+  shortest = rng.between(avenue.first_cycle_to_try(), avenue.settings.longest_cycle)
   wave = Wave.all[rng.below(Wave.all.size)]
   List.filled_by(count, _ => {
     cycle = min(shortest + rng.below(8), avenue.settings.longest_cycle)
@@ -384,7 +384,7 @@ pub fn similar_plans(edit rng: random.Rng, avenue: Avenue, count: Size) -> List<
 }
 
 pub fn random_plan(edit rng: random.Rng, avenue: Avenue) -> Plan {
-  cycle = rng.between(avenue.shortest_cycle(), avenue.settings.longest_cycle)
+  cycle = rng.between(avenue.first_cycle_to_try(), avenue.settings.longest_cycle)
   var wishes = List<Choice>()
   for _ in avenue.intersections {
     var lefts = [LeftTurn { seconds: 0, goes_last: false }; 4]

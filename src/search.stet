@@ -26,7 +26,7 @@ pub data Misfit { intersection: Size, needed: Int }
 // Returns why an avenue can't be searched, or none if it can. It names the intersection that needs
 // the most, the first if several do.
 pub fn find_misfit(avenue: Avenue) -> Misfit? {
-  cycles = avenue.all_needs().map(needs => needs.shortest_cycle())
+  cycles = avenue.all_needs().map(needs => needs.tightest_cycle())
   intersection = try cycles.find_max_by(cycle => cycle)
   needed = cycles[intersection]
   if needed > avenue.settings.longest_cycle { Misfit { intersection, needed } } else { none }
@@ -35,8 +35,8 @@ pub fn find_misfit(avenue: Avenue) -> Misfit? {
 pub type Search {
   effort: Effort,
   trials: Trials,
-  shortest_cycle: Cycle,
-  longest_cycle: Cycle,
+  first_cycle: Cycle,  // It tries the cycles from this one to the last.
+  last_cycle: Cycle,
   rng: random.Rng,
   survivors: List<Scored>,  // The best comes first.
   pub readonly rounds_done: Size,
@@ -53,17 +53,17 @@ pub fn Search.start(avenue: Avenue, road: Road, effort: Effort) -> Search {
   var search = Search {
     effort,
     trials: Trials.new(avenue, road),
-    shortest_cycle: avenue.shortest_cycle(),
-    longest_cycle: avenue.settings.longest_cycle,
+    first_cycle: avenue.first_cycle_to_try(),
+    last_cycle: avenue.settings.longest_cycle,
     rng: random.new(effort.seed),
     survivors: [],
     rounds_done: 0,
     avenue: proof_only(avenue),
   }
 
-  cycle_count = search.longest_cycle - search.shortest_cycle + 1
+  cycle_count = search.last_cycle - search.first_cycle + 1
   plans = List.filled_by(effort.plans_per_round, i => {
-    cycle = search.shortest_cycle + i * cycle_count / effort.plans_per_round
+    cycle = search.first_cycle + i * cycle_count / effort.plans_per_round
     guess.first_guess(avenue, road, search.trials.loads, cycle, Wave.all[i % Wave.all.size]).pack()
   })
 
@@ -148,7 +148,7 @@ fn Search.new_plan(edit self) -> Plan {
   parent = @pick_parent()
   var cycle = @survivors[parent].plan.cycle
   if @rng.below(8) == 0 {
-    cycle = (cycle + nudge(edit @rng, 8)).clamp(@shortest_cycle, @longest_cycle)
+    cycle = (cycle + nudge(edit @rng, 8)).clamp(@first_cycle, @last_cycle)
   }
 
   var wishes = rescaled(@survivors[parent].plan, cycle)

@@ -111,7 +111,7 @@ fn Needs.tightest_slots(self) -> Slots {
 }
 
 // No Timing of this intersection has a shorter cycle, though greens in another order may.
-pub fn Needs.shortest_cycle(self) -> Int { @both_halves(@tightest_slots()) }
+pub fn Needs.tightest_cycle(self) -> Int { @both_halves(@tightest_slots()) }
 
 // The longest slot for a left turn that still leaves the oncoming traffic its minimum.
 fn Needs.longest_slot(self, slots: Slots, heading: Heading, half: Int) -> Int {
@@ -163,7 +163,7 @@ pub type Timing {
 
 // Returns the safe timing that's nearest to what was wished for.
 pub fn Timing.nearest(needs: Needs, cycle: Cycle, wish: Choice) -> Timing {
-  require needs.shortest_cycle() <= cycle
+  require needs.tightest_cycle() <= cycle
   claim result.needs == needs and result.cycle == cycle
 
   var slots = needs.nearest_slots(wish.slots())
@@ -319,7 +319,7 @@ pub proof fn nearest_keeps_a_timing(timing: Timing) {
 }
 
 // A search that's refused couldn't have made a plan in the range.
-pub proof fn none_is_shorter(timing: Timing) { claim timing.needs.shortest_cycle() <= timing.cycle }
+pub proof fn none_is_shorter(timing: Timing) { claim timing.needs.tightest_cycle() <= timing.cycle }
 
 // Nobody is left at a light that never changes.
 pub proof fn drivers_get_a_green(timing: Timing, heading: Heading, turn: Turn) {

@@ -15,11 +15,11 @@ fn choice(offset: Int, avenue_half: Int, left: Int, goes_last: Bool) -> Choice {
 }
 
 test "the shortest cycle has every minimum and every clearance" {
-  expect busy_corner().shortest_cycle() == (5 + 4 + 10 + 4) + (5 + 4 + 20 + 4)
+  expect busy_corner().tightest_cycle() == (5 + 4 + 10 + 4) + (5 + 4 + 20 + 4)
   no_lefts = Needs { ..busy_corner(), is_used: [[false, true, true]; 4] }
-  expect no_lefts.shortest_cycle() == (10 + 4 + 5 + 4) + (20 + 4 + 5 + 4)
+  expect no_lefts.tightest_cycle() == (10 + 4 + 5 + 4) + (20 + 4 + 5 + 4)
   no_turns = Needs { ..busy_corner(), is_used: [[false, true, false]; 4] }
-  expect no_turns.shortest_cycle() == 10 + 4 + 20 + 4
+  expect no_turns.tightest_cycle() == 10 + 4 + 20 + 4
 }
 
 test "a left turn goes first, and a right turn waits for the crosswalk and runs on with a left" {
@@ -75,7 +75,7 @@ test "a spare slot may be kept for a right turn, and is if nothing else fits" {
   expect closed.green(:vehicles(:eastbound, :through)) == Green { start: 0, seconds: 51 }
   expect closed.green(right) == Green { start: 79, seconds: 17 }
 
-  expect needs.shortest_cycle() == (5 + 4 + 10 + 4) + (20 + 4)
+  expect needs.tightest_cycle() == (5 + 4 + 10 + 4) + (20 + 4)
   tight = Timing.nearest(needs, 47, choice(0, 55, 0, true))
   expect tight.green(right) == Green { start: 14, seconds: 5 }
   expect tight.green(:vehicles(:eastbound, :left)) == tight.green(right)
@@ -83,7 +83,7 @@ test "a spare slot may be kept for a right turn, and is if nothing else fits" {
 
 test "a safe choice is left as it is" (wish: Choice, is_used: [[Bool; 3]; 4], spare: u8) {
   needs = Needs { ..busy_corner(), is_used }
-  timing = Timing.nearest(needs, needs.shortest_cycle() + spare, wish)
+  timing = Timing.nearest(needs, needs.tightest_cycle() + spare, wish)
   expect Timing.nearest(needs, timing.cycle, timing.choice) == timing
 }
 

@@ -93,7 +93,7 @@ test "the cycle range makes no difference to given timings" (seed: u32) with sce
   var rng = random.new(seed)
   avenue = samples.random_avenue(edit rng)
   timetable = Timetable.of(samples.random_plan(edit rng, avenue))
-  longest = rng.between(1, avenue.shortest_cycle() + 10)
+  longest = rng.between(1, avenue.first_cycle_to_try() + 10)
   options = "--timings a{each("", " --cycle 600", " --before a")}"
   with_files([("a", report.timings(avenue, timetable))], () => {
     result = run_in_range(avenue, rng.between(1, longest), longest, options)
