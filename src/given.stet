@@ -34,7 +34,7 @@ pub fn read_timings(text: Str, avenue: Avenue, wanted: Cycle?) -> Given {
     result.scaled?.cycle == if wanted == result.written.cycle { none } else { wanted }
   }
 
-  section = read_only_section(text.lines(), avenue) catch e { fail Refusal { mistakes: [e] } }
+  section = read_file(text.lines(), avenue) catch e { fail Refusal { mistakes: [e] } }
   written = check(section, avenue, "")
   cycle = wanted else written.cycle
   if cycle == written.cycle { return Given { written, scaled: none } }
@@ -76,21 +76,26 @@ fn check(section: Section, avenue: Avenue, remark: Str) -> Timetable {
 // `first_line` is the number of the first row's line.
 type Section { cycle: Cycle, sites: List<Greens>, first_line: Int }
 
-// A second title is a mistake like any other, so it's only reported if it's the first.
-fn read_only_section(lines: [Str], avenue: Avenue) -> Section {
+// Returns the file's section, or fails with the mistake that's nearest the top.
+fn read_file(lines: [Str], avenue: Avenue) -> Section {
   title = lines.find_where(is_title)
     else fail Mistake { line: 1, message: "no line is just `TIMINGS`" }
-  skipped = lines[title + 1..].find_where(is_title) else return read_section(lines, title, avenue)
-  repeat = mistake(
+  section = read_section(lines, title, avenue) catch e {
+    refuse_second_title(lines[..e.line], title)
+    fail e
+  }
+
+  refuse_second_title(lines, title)
+  section
+}
+
+fn refuse_second_title(lines: [Str], title: Size) {
+  skipped = lines[title + 1..].find_where(is_title) else return
+  fail mistake(
     lines,
     title + 1 + skipped,
     "`TIMINGS` is given twice, but a file can only have one plan",
   )
-  _ = read_section(lines, title, avenue) catch e {
-    if e.line < repeat.line { fail e }
-  }
-
-  fail repeat
 }
 
 // Joining two files can leave a byte order mark in the middle.
