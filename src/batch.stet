@@ -160,7 +160,7 @@ inline fn Batch.begin_span(edit self, road: Road, span: Span) {
   @busy_entrances.clear()
   for edit entrance in @entrances {
     entrance.begin_span(road, edit @rows, edit @tape, @phase, @now, span)
-    if not entrance.is_counted { @busy_entrances.push(entrance.cells) }
+    if not entrance.mode.is_counted { @busy_entrances.push(entrance.cells) }
   }
 
   @full_links.clear()
@@ -206,7 +206,7 @@ inline fn Batch.run_span(edit self, span: Span) -> Span {
 // date.
 fn Batch.stop_counting(edit self, road: Road) {
   for edit entrance in @entrances {
-    if entrance.is_counted { entrance.stop_counting(road, edit @rows, @phase, @now) }
+    if entrance.mode.is_counted { entrance.stop_counting(road, edit @rows, @phase, @now) }
   }
 
   for edit turns in @turns { turns.stop_counting(edit @rows, @history, @phase, @now) }

@@ -3,7 +3,8 @@
 // A quiet side street is counted, as bays.stet describes. What reaches its stop lines is then known
 // from the arrivals alone, so it runs a whole span at once, ahead of the avenue.
 import ./bays { Bay, Tick, advance_bay, rows_in_bay, serve, with_length }
-import ./lights { Phase, Schedule, Second, Span, bit_of, if_green, max_span }
+import ./lights { Phase, Schedule, Second, Span, bit_of, if_green }
+import ./mode { Mode }
 import ./road { Road, Shape, Share }
 import ./rows {
   Lane, Row, WideRow, any_over, lower, minus, plus, room, same, share_of, wide_plus, width, zeros,
@@ -23,12 +24,10 @@ pub type Entrance {
   queues_before: [Row; 3],  // As the span began, in case it's cut short.
   pub readonly cells: EntranceCells,
   way: Size,
-  since: Size,  // When counting began. If it isn't counted, when it was last short of room.
+  pub readonly mode: Mode,
   arriving: u16,
   most_arriving: u16,
   reaching: [u16; 3],  // What reaches each stop line in a second, if nothing holds it up.
-  can_be_counted: Bool,
-  pub readonly is_counted: Bool,
 }
 
 // What's read in every second in which an entrance isn't counted.
@@ -83,12 +82,10 @@ pub fn Entrance.new(
       arriving: 0,
     },
     way: index,
-    since: 0,
+    mode: Mode.new(can_be_counted),
     arriving: 0,
     most_arriving: u16(most_arriving),
     reaching: [0; 3],
-    can_be_counted,
-    is_counted: can_be_counted,
   }
 }
 
@@ -116,16 +113,19 @@ pub inline fn Entrance.begin_span(
   span: Span,
 ) {
   for turn in 0..3 { @bays[turn].begin_span(edit rows, phase) }
-  if @is_counted {
-    if not @can_go_on_counting(rows, tape) { @stop_counting(road, edit rows, phase, now) }
-  } else if not @has_room(rows, tape) {
-    @since = now
-  } else if now - @since >= max_span + max(@seconds_to_cross(), phase.longest_cycle) {
-    // Waiting for a whole cycle avoids changing back and forth in each one.
-    @start_counting(road, rows, now)
+  has_room = if @mode.is_counted {
+    @count_has_room(rows, tape)
+  } else {
+    @cells_have_room(rows, tape)
   }
 
-  if @is_counted {
+  match @mode.decide(has_room, @seconds_to_cross(), phase, now) {
+    :start_counting => @start_counting(road, rows, now)
+    :stop_counting => @stop_counting(road, edit rows, phase, now)
+    :carry_on => {}
+  }
+
+  if @mode.is_counted {
     @queues_before = [@bays[0].queue, @bays[1].queue, @bays[2].queue]
     gates = @cells.gates
     @count(rows, span, (turn, second, leaving) => gates[turn].admit(edit tape, second, leaving))
@@ -157,7 +157,7 @@ inline fn Entrance.bring_near(edit self, edit rows: [Row], span: Span) {
 
 // The span may have been cut short of what was planned.
 pub inline fn Entrance.end_span(edit self, rows: [Row], span: Span, planned: Span) {
-  if not @is_counted {
+  if not @mode.is_counted {
     turned_away = u32(span * (@arriving - @cells.arriving))
     @waiting = wide_plus(@waiting, rows[@row(near_row)])
     for k in 0..width { @waiting[k] = @waiting[k] +% turned_away }
@@ -183,7 +183,7 @@ inline fn Entrance.count(edit self, rows: [Row], span: Span, leave: fn(Int, Seco
 }
 
 // Each link looks out for a gate that's short of room later in the span, and cuts it short.
-inline fn Entrance.can_go_on_counting(self, rows: [Row], tape: [Row]) -> Bool {
+inline fn Entrance.count_has_room(self, rows: [Row], tape: [Row]) -> Bool {
   for turn in 0..3 {
     bay = @bays[turn]
     ready = lower(plus(bay.queue, same(@reaching[turn])), same(bay.shape.passes))
@@ -196,8 +196,11 @@ inline fn Entrance.can_go_on_counting(self, rows: [Row], tape: [Row]) -> Bool {
 
 // Whether all that arrives in the next span is sure to get into its bay at full speed. It also asks
 // for room beyond the stop lines, since otherwise counting would soon have to stop again.
-inline fn Entrance.has_room(self, rows: [Row], tape: [Row]) -> Bool {
-  if not @can_be_counted or any_over(rows[@row(trunk_row)], same(@most_arriving)) { return false }
+inline fn Entrance.cells_have_room(self, rows: [Row], tape: [Row]) -> Bool {
+  if not @mode.can_be_counted or any_over(rows[@row(trunk_row)], same(@most_arriving)) {
+    return false
+  }
+
   for bay in @bays {
     if any_over(same(bay.shape.passes), tape[bay.gate.room()]) or not bay.cells_have_room(rows) {
       return false
@@ -213,7 +216,7 @@ simd fn Entrance.start_counting(edit self, road: Road, rows: [Row], now: Size) {
     bay.start_counting(rows, ago => joining(road, index, turn, now - ago))
   }
 
-  (@is_counted, @since) = (true, now)
+  @mode.start_counting(now)
 }
 
 pub simd fn Entrance.stop_counting(
@@ -228,14 +231,14 @@ pub simd fn Entrance.stop_counting(
   for turn, bay in @bays {
     latest = joining(road, @way, turn, now - 1)
     first_try = phase.longest_cycle + bay.seconds_to_cross()
-    bay.catch_up(edit rows, phase, now - @since, first_try, ago => {
+    bay.catch_up(edit rows, phase, @mode.seconds_counted(now), first_try, ago => {
       if ago <= steady_for { latest } else { joining(road, @way, turn, now - ago) }
     })
   }
 
   rows[@row(trunk_row)] = same(u16(road.arrivals_at(@way, now - 1)))
   rows[@row(fork_row)] = same(u16(road.arrivals_at(@way, now - 2)))
-  (@is_counted, @since) = (false, now)
+  @mode.stop_counting(now)
 }
 
 // What joins a turn's part of the fork in one second of the run, if nothing holds it up.

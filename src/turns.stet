@@ -5,6 +5,7 @@
 import ./bays { Bay, Tick, advance_bay, rows_in_bay, serve, with_length }
 import ./compass { Turn }
 import ./lights { Phase, Schedule, Span, bit_of, max_span }
+import ./mode { Mode }
 import ./road { Shape, Share, Way }
 import ./rows {
   Row, WideRow, any_over, fraction_of, lower, minus, plus, same, scaled, share_of, wide_plus, width,
@@ -93,10 +94,8 @@ type TurnBay {
   seconds_queued: Row,
   bay: Bay,
   cells: TurnCells,
-  since: Size,  // When counting began. If it isn't counted, when it was last short of room.
+  mode: Mode,
   fraction: u16,
-  can_be_counted: Bool,
-  is_counted: Bool,
 }
 
 fn TurnBay.new(way: Way, turn: Turn, link: u32, fork: u32, take bay: Bay) -> TurnBay {
@@ -124,17 +123,22 @@ fn TurnBay.new(way: Way, turn: Turn, link: u32, fork: u32, take bay: Bay) -> Tur
     seconds_queued: zeros,
     bay,
     cells,
-    since: 0,
+    mode: Mode.new(can_be_counted),
     fraction: fraction else 0,
-    can_be_counted,
-    is_counted: can_be_counted,
   }
+}
+
+// Whether the bay could be counted in the next span. A queue mustn't outlast the history.
+inline fn TurnBay.has_room(self, rows: [Row], history: History) -> Bool {
+  if not @mode.is_counted { return @mode.can_be_counted and @bay.cells_have_room(rows) }
+  @bay.queue_has_room() and not any_over(@seconds_queued, same(history.longest_queued))
 }
 
 simd fn TurnBay.start_counting(edit self, rows: [Row], history: History, now: Size) {
   cells = @cells
   @bay.start_counting(rows, ago => cells.joined(history, ago))
-  (@is_counted, @since, @seconds_queued) = (true, now, zeros)
+  @mode.start_counting(now)
+  @seconds_queued = zeros
 }
 
 simd fn TurnBay.stop_counting(
@@ -145,8 +149,14 @@ simd fn TurnBay.stop_counting(
   now: Size,
 ) {
   all_of_it = history.rows.size / history.links
-  @bay.catch_up(edit rows, phase, now - @since, all_of_it, ago => @cells.joined(history, ago))
-  (@is_counted, @since) = (false, now)
+  @bay.catch_up(
+    edit rows,
+    phase,
+    @mode.seconds_counted(now),
+    all_of_it,
+    ago => @cells.joined(history, ago),
+  )
+  @mode.stop_counting(now)
 }
 
 pub type Turns {
@@ -188,19 +198,14 @@ pub inline fn Turns.begin_span(
   for side in 0..2 {
     edit turn = @bays[side]
     turn.bay.begin_span(edit rows, phase)
-    if turn.is_counted {
-      if not turn.bay.queue_has_room()
-          or any_over(turn.seconds_queued, same(history.longest_queued)) {
-        turn.stop_counting(edit rows, history, phase, now)
-      }
-    } else if not turn.can_be_counted or not turn.bay.cells_have_room(rows) {
-      turn.since = now
-    } else if now - turn.since >= max_span + max(@lag, phase.longest_cycle) {
-      // Waiting for a whole cycle avoids changing back and forth in each one.
-      turn.start_counting(rows, history, now)
+    has_room = turn.has_room(rows, history)
+    match turn.mode.decide(has_room, @lag, phase, now) {
+      :start_counting => turn.start_counting(rows, history, now)
+      :stop_counting => turn.stop_counting(edit rows, history, phase, now)
+      :carry_on => {}
     }
 
-    if not turn.is_counted and turn.cells.share > 0 { busy.push(turn.cells) }
+    if not turn.mode.is_counted and turn.cells.share > 0 { busy.push(turn.cells) }
   }
 }
 
@@ -217,8 +222,8 @@ pub inline fn Turns.end_span(
 
   // The light of a bay that isn't counted is taken to be red. Its queue may wrap, and is unused.
   greens = [
-    if @bays[0].is_counted { @bays[0].bay.greens(rows) } else { zeros },
-    if @bays[1].is_counted { @bays[1].bay.greens(rows) } else { zeros },
+    if @bays[0].mode.is_counted { @bays[0].bay.greens(rows) } else { zeros },
+    if @bays[1].mode.is_counted { @bays[1].bay.greens(rows) } else { zeros },
   ]
   (left_fraction, right_fraction) = (@bays[0].fraction, @bays[1].fraction)
   (passes, exit) = (same(@bays[0].bay.shape.passes), @bays[0].bay.gate)
@@ -242,7 +247,7 @@ pub inline fn Turns.end_span(
   @forked = wide_plus(@forked, forked)
   for side in 0..2 {
     edit turn = @bays[side]
-    if not turn.is_counted { continue }
+    if not turn.mode.is_counted { continue }
     turn.bay.queue = queues[side]
     for k in 0..width {
       earlier = if shortest[side][k] == 0 { 0 } else { turn.seconds_queued[k] }
@@ -253,7 +258,7 @@ pub inline fn Turns.end_span(
 
 pub fn Turns.stop_counting(edit self, edit rows: [Row], history: History, phase: Phase, now: Size) {
   for edit turn in @bays {
-    if turn.is_counted { turn.stop_counting(edit rows, history, phase, now) }
+    if turn.mode.is_counted { turn.stop_counting(edit rows, history, phase, now) }
   }
 }
 
