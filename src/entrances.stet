@@ -5,10 +5,11 @@
 import ./bays { Bay, Tick, advance_bay, rows_in_bay, serve, with_length }
 import ./lights { Phase, Schedule, Second, Span, bit_of, if_green }
 import ./mode { Mode }
-import ./road { Road, Shape, Share }
+import ./road { Road, Shape }
 import ./rows {
-  Lane, Row, WideRow, any_over, lower, minus, plus, room, same, share_of, wide_plus, width, zeros,
+  Lane, Row, WideRow, any_over, lower, minus, plus, room, same, wide_plus, width, zeros,
 }
+import ./shares { Shares }
 import ./tape { Gate, Layout }
 
 // An entrance's rows are these, and then those of its three bays.
@@ -37,8 +38,7 @@ pub type EntranceCells {
   gates: [Gate; 3],
   wide: Shape,
   narrow: Shape,
-  left_share: Share,
-  right_share: Share,
+  shares: Shares,
   arriving: u16,  // Any more than can enter in a second goes straight to `waiting`.
 }
 
@@ -77,8 +77,7 @@ pub fn Entrance.new(
       gates: [left.gate, through.gate, right.gate],
       wide: through.shape,
       narrow: left.shape,
-      left_share: way.left_share,
-      right_share: way.right_share,
+      shares: Shares.of(way),
       arriving: 0,
     },
     way: index,
@@ -256,9 +255,7 @@ pub inline fn EntranceCells.advance(self, edit rows: [Row], edit tape: [Row], ti
     forking = lower(own[trunk_row], room(@wide, own[fork_row]))
     own[trunk_row] = plus(minus(own[trunk_row], forking), entering)
 
-    left = share_of(forking, @left_share)
-    right = share_of(minus(forking, left), @right_share)
-    sorted = [left, minus(minus(forking, left), right), right]
+    sorted = @shares.split(forking)
     var fork = forking
     for turn in 0..3 {
       at = first_bay_row + turn * size

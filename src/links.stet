@@ -16,9 +16,9 @@ import ./lane { is_paced }
 import ./lights { Second, Span, max_span }
 import ./road { Shape, Way }
 import ./rows {
-  Lane, Row, any_over, excess, fraction_of, higher, lower, minus, plus, room, room_within, same,
-  scaled, width, zeros,
+  Lane, Row, any_over, excess, higher, lower, minus, plus, room, room_within, same, width, zeros,
 }
+import ./shares { Fractions }
 import ./tape { Gate, group_size }
 
 // This is read in every second, so it's kept small.
@@ -32,8 +32,7 @@ pub type Link {
   reach: u32,    // Where the last cell that's worked on starts a span. It may be in the gate.
   watched: u32,  // Where a queue would show, after a span's first second, that it needs more.
   shape: Shape,
-  left_fraction: u16,  // If either share is whole, nothing goes straight on, and these aren't used.
-  right_fraction: u16,
+  fractions: Fractions,
 }
 
 pub fn Link.new(way: Way, entry: Gate, fork: u32, through: Bay, edit groups: List<Group>) -> Link {
@@ -49,8 +48,7 @@ pub fn Link.new(way: Way, entry: Gate, fork: u32, through: Bay, edit groups: Lis
     reach: front,
     watched: front,
     shape: way.trunk.shape,
-    left_fraction: fraction_of(way.left_share) else 0,
-    right_fraction: fraction_of(way.right_share) else 0,
+    fractions: Fractions.of(way),
   }
 
   link.set_reach(front)
@@ -98,8 +96,7 @@ pub inline fn Link.advance(self, edit rows: [Row], edit tape: [Row], tick: Tick)
   edit front = tape[at..at + 2]
   forking = lower(front[0], room(@shape, rows[@fork]))
   front[1] = plus(front[1], minus(front[0], forking))
-  not_left = minus(forking, scaled(forking, @left_fraction))
-  straight = minus(not_left, scaled(not_left, @right_fraction))
+  straight = @fractions.split(forking)[1]
   with_length(@bay_length, length => {
     edit own = rows[@fork..=Int(@fork) + rows_in_bay(length)]
     if length == 0 {

@@ -88,9 +88,6 @@ pub inline fn scaled(row: Row, fraction: u16) -> Row {
   result
 }
 
-// Returns a Share as a fraction for `scaled`, or none if it's whole.
-pub fn fraction_of(share: Share) -> u16? { u16.of(2 * Int(share)) }
-
 // A Share has 15 bits, so the amount is doubled. It's at most one second's flow, so that fits.
 pub inline fn share_of(amount: Row, share: Share) -> Row {
   claim every k: Lane {

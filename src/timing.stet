@@ -101,10 +101,11 @@ fn Needs.slots_with_spares(self, on_avenue: Bool, on_street: Bool) -> Slots {
 fn Needs.tightest_slots(self) -> Slots {
   claim every wanted: Slots { @both_halves(result) <= @both_halves(@nearest_slots(wanted)) }
 
-  var best = @slots_with_spares(false, false)
+  var best = @slots_with_spares(false, false), shortest = @both_halves(best)
   for (on_avenue, on_street) in [(true, false), (false, true), (true, true)] {
     slots = @slots_with_spares(on_avenue, on_street)
-    if @both_halves(slots) < @both_halves(best) { best = slots }
+    cycle = @both_halves(slots)
+    if cycle < shortest { (best, shortest) = (slots, cycle) }
   }
 
   best

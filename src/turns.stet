@@ -6,11 +6,9 @@ import ./bays { Bay, Tick, advance_bay, rows_in_bay, serve, with_length }
 import ./compass { Turn }
 import ./lights { Phase, Schedule, Span, bit_of, max_span }
 import ./mode { Mode }
-import ./road { Shape, Share, Way }
-import ./rows {
-  Row, WideRow, any_over, fraction_of, lower, minus, plus, same, scaled, share_of, wide_plus, width,
-  zeros,
-}
+import ./road { Shape, Way, whole_share }
+import ./rows { Row, WideRow, any_over, lower, plus, same, wide_plus, width, zeros }
+import ./shares { Fractions, Shares }
 import ./tape { Gate, Layout }
 
 // A bay is run in cells if it takes longer than this to cross, or if its queue takes longer than
@@ -59,12 +57,13 @@ pub type TurnCells {
   length: u32,
   gate: Gate,
   shape: Shape,
-  taken_first: Share,  // A right turn's share is of what doesn't turn left.
-  share: Share,
+  shares: Shares,
+  turn: Turn,
 }
 
 inline fn TurnCells.part_of(self, forking: Row) -> Row {
-  share_of(minus(forking, share_of(forking, @taken_first)), @share)
+  parts = @shares.split(forking)
+  if @turn is :left { parts[0] } else { parts[2] }
 }
 
 inline fn TurnCells.joined(self, history: History, ago: Size) -> Row {
@@ -95,16 +94,10 @@ type TurnBay {
   bay: Bay,
   cells: TurnCells,
   mode: Mode,
-  fraction: u16,
+  has_share: Bool,
 }
 
 fn TurnBay.new(way: Way, turn: Turn, link: u32, fork: u32, take bay: Bay) -> TurnBay {
-  (taken_first, share) = if turn is :left {
-    (u16(0), way.left_share)
-  } else {
-    (way.left_share, way.right_share)
-  }
-
   cells = TurnCells {
     link,
     fork,
@@ -112,19 +105,21 @@ fn TurnBay.new(way: Way, turn: Turn, link: u32, fork: u32, take bay: Bay) -> Tur
     length: bay.length,
     gate: bay.gate,
     shape: bay.shape,
-    taken_first,
-    share,
+    shares: Shares.of(way),
+    turn,
   }
 
-  fraction = fraction_of(share)
+  share = if turn is :left { way.left_share } else { way.right_share }
+
+  // A count uses Fractions, which can't hold a whole share.
   can_be_counted =
-    bay.can_be_counted() and fraction is not none and bay.seconds_to_cross() <= max_seconds_to_cross
+    bay.can_be_counted() and share < whole_share and bay.seconds_to_cross() <= max_seconds_to_cross
   TurnBay {
     seconds_queued: zeros,
     bay,
     cells,
     mode: Mode.new(can_be_counted),
-    fraction: fraction else 0,
+    has_share: share > 0,
   }
 }
 
@@ -163,6 +158,7 @@ pub type Turns {
   // What entered the fork more than `lag` seconds ago. A day at the highest flow fits in a u32.
   forked: WideRow,
   bays: [TurnBay; 2],  // Left, then right.
+  fractions: Fractions,
   link: Size,
   lag: Size,  // How long a counted turn takes to cross its bay.
 }
@@ -182,6 +178,7 @@ pub fn Turns.new(
     forked: [0; width],
     lag: min(left.seconds_to_cross(), max_seconds_to_cross),
     bays: [TurnBay.new(way, :left, link, fork, left), TurnBay.new(way, :right, link, fork, right)],
+    fractions: Fractions.of(way),
     link,
   }
 }
@@ -205,7 +202,7 @@ pub inline fn Turns.begin_span(
       :carry_on => {}
     }
 
-    if not turn.mode.is_counted and turn.cells.share > 0 { busy.push(turn.cells) }
+    if not turn.mode.is_counted and turn.has_share { busy.push(turn.cells) }
   }
 }
 
@@ -225,13 +222,13 @@ pub inline fn Turns.end_span(
     if @bays[0].mode.is_counted { @bays[0].bay.greens(rows) } else { zeros },
     if @bays[1].mode.is_counted { @bays[1].bay.greens(rows) } else { zeros },
   ]
-  (left_fraction, right_fraction) = (@bays[0].fraction, @bays[1].fraction)
+  fractions = @fractions
   (passes, exit) = (same(@bays[0].bay.shape.passes), @bays[0].bay.gate)
   for second in 0..span {
     forking = history.rows[from]
     forked = plus(forked, forking)
-    left = scaled(forking, left_fraction)
-    reaching = [left, scaled(minus(forking, left), right_fraction)]
+    parts = fractions.split(forking)
+    reaching = [parts[0], parts[2]]
     var leaving = zeros
     for side in 0..2 {
       leaving = plus(leaving, serve(edit queues[side], reaching[side], passes, greens[side], bit))
