@@ -3,16 +3,10 @@ import ./avenue { Avenue }
 import ./plan { Plan }
 import ./reader
 import ./rows { width }
-import ./samples
-import ./timetable { Timetable }
-import ./traffic
+import ./samples { plain_delays }
 
 fn lane_delays(road: Road, plans: [Plan]) -> List<Int> {
   delays(road, Schedule.of(road, plans.size, lane => plans[lane]))
-}
-
-fn plain_delays(road: Road, plans: [Plan]) -> List<Int> {
-  plans.map(plan => traffic.run(road, Timetable.of(plan), (_, _) => {}).delay())
 }
 
 test "each lane gets the delay of a plain run" (seed: u32) {

@@ -1,15 +1,12 @@
 import random
 import ./compass { Turn }
 import ./plan { Plan }
+import ./run { Run }
 import ./samples
 import ./timetable { Timetable }
 
 fn surveyed(avenue: Avenue, timings: [(Int, Int)], cycle: Int = 60) -> Survey {
-  road = Road.of(avenue)
-  var survey = Survey.new(road)
-  plan = samples.simple_plan(avenue, cycle, timings)
-  _ = traffic.run(road, Timetable.of(plan), (second, now) => survey.record(road, second, now))
-  survey
+  Run.of(Road.of(avenue), Timetable.of(samples.simple_plan(avenue, cycle, timings))).survey
 }
 
 // 5 vehicles arrive in the 30 s of red. Another 2.5 join before the start-up wave reaches the back.

@@ -1,4 +1,4 @@
-// Avenues for the tests of several modules.
+// Avenues, timings and plans for the tests of several modules.
 import random
 import ./avenue { Approach, Avenue, Intersection, Settings, time_text }
 import ./compass { Heading }
@@ -6,7 +6,9 @@ import ./guess { Loads, Wave }
 import ./plan { Plan }
 import ./reader
 import ./road { Road }
-import ./timing { Choice, LeftTurn, max_cycle }
+import ./timetable { Timetable }
+import ./timing { Choice, Cycle, LeftTurn, max_cycle }
+import ./traffic
 
 pub const mill_and_oak = """
   lanes 1
@@ -385,17 +387,18 @@ pub fn similar_plans(edit rng: random.Rng, avenue: Avenue, count: Size) -> List<
 
 pub fn random_plan(edit rng: random.Rng, avenue: Avenue) -> Plan {
   cycle = rng.between(avenue.first_cycle_to_try(), avenue.settings.longest_cycle)
-  var wishes = List<Choice>()
-  for _ in avenue.intersections {
-    var lefts = [LeftTurn { seconds: 0, goes_last: false }; 4]
-    for edit left in lefts {
-      left = LeftTurn { seconds: rng.between(-10, 19), goes_last: rng.chance(0.5) }
-    }
+  wishes = avenue.intersections.map(_ => random_wish(edit rng, cycle, longest_left: 19))
+  Plan.nearest(avenue.all_needs(), cycle, wishes)
+}
 
-    wishes.push(Choice { offset: rng.below(cycle), avenue_half: rng.below(cycle), lefts })
+// A left turn's seconds are often 0 or less, so that spare slots are both kept and closed.
+pub fn random_wish(edit rng: random.Rng, cycle: Cycle, longest_left: Int) -> Choice {
+  var lefts = [LeftTurn { seconds: 0, goes_last: false }; 4]
+  for edit left in lefts {
+    left = LeftTurn { seconds: rng.between(-10, longest_left), goes_last: rng.chance(0.5) }
   }
 
-  Plan.nearest(avenue.all_needs(), cycle, wishes)
+  Choice { offset: rng.below(cycle), avenue_half: rng.below(cycle), lefts }
 }
 
 // A plan for an avenue without left turns, from each intersection's offset and avenue half.
@@ -403,6 +406,15 @@ pub fn simple_plan(avenue: Avenue, cycle: Int, timings: [(Int, Int)]) -> Plan {
   lefts = [LeftTurn { seconds: 0, goes_last: false }; 4]
   wishes = timings.map(((offset, avenue_half)) => Choice { offset, avenue_half, lefts })
   Plan.nearest(avenue.all_needs(), cycle, wishes)
+}
+
+// The delay that the SIMD lanes have to match.
+pub fn plain_delay(road: Road, plan: Plan) -> Int {
+  traffic.run(road, Timetable.of(plan), (_, _) => {}).delay()
+}
+
+pub fn plain_delays(road: Road, plans: [Plan]) -> List<Int> {
+  plans.map(plan => plain_delay(road, plan))
 }
 
 fn pick(edit rng: random.Rng, choices: [Int]) -> Int { choices[rng.below(choices.size)] }

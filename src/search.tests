@@ -1,7 +1,5 @@
 import ./compass { Heading }
-import ./samples
-import ./timetable { Timetable }
-import ./traffic
+import ./samples { plain_delay }
 
 fn finished(avenue: Avenue, effort: Effort) -> Search {
   var search = Search.start(avenue, Road.of(avenue), effort)
@@ -16,7 +14,7 @@ test "the search gives the only traffic all the green that it can, and a green w
   search = finished(avenue, Effort { rounds: 12, plans_per_round: 32, seed: 1 })
   road = Road.of(avenue)
   by_hand = samples.simple_plan(avenue, 40, [(0, 26), (10, 26)])
-  expect search.best().delay <= traffic.run(road, Timetable.of(by_hand), (_, _) => {}).delay()
+  expect search.best().delay <= plain_delay(road, by_hand)
   expect search.best_plan().timings[0].choice.avenue_half == 26
   expect search.best_plan().wave_gap(1, :eastbound) == 10
 }
@@ -33,8 +31,7 @@ test "every survivor is a plan for this avenue, and the best has its true delay"
     expect avenue.settings.shortest_cycle <= scored.plan.cycle <= avenue.settings.longest_cycle
   }
 
-  expect search.best().delay
-    == traffic.run(Road.of(avenue), Timetable.of(search.best_plan()), (_, _) => {}).delay()
+  expect search.best().delay == plain_delay(Road.of(avenue), search.best_plan())
 }
 
 test "a plan that's too much like a better one is passed over" {

@@ -1,4 +1,5 @@
 import random
+import ./samples
 
 fn busy_corner() -> Needs {
   Needs {
@@ -87,15 +88,6 @@ test "a safe choice is left as it is" (wish: Choice, is_used: [[Bool; 3]; 4], sp
   expect Timing.nearest(needs, timing.cycle, timing.choice) == timing
 }
 
-fn random_wish(edit rng: random.Rng, cycle: Cycle) -> Choice {
-  var wish = choice(rng.below(cycle), rng.below(cycle), 0, false)
-  for edit left in wish.lefts {
-    left = LeftTurn { seconds: rng.between(-10, 30), goes_last: rng.chance(0.5) }
-  }
-
-  wish
-}
-
 test "any right turn can go with either of the other road's lefts, whatever else has a share" (
   is_used: [[Bool; 3]; 4],
   heading: Heading,
@@ -105,7 +97,10 @@ test "any right turn can go with either of the other road's lefts, whatever else
   var needs = Needs { ..busy_corner(), is_used }, rng = random.new(seed)
   needs.is_used[Int(heading)][Int(Turn.right)] = true
   needs.is_used[Int(other)][Int(Turn.left)] = true
-  timings = List.filled_by(100, _ => Timing.nearest(needs, 120, random_wish(edit rng, 120)))
+  timings = List.filled_by(100, _ => {
+    Timing.nearest(needs, 120, samples.random_wish(edit rng, 120, longest_left: 30))
+  })
+
   expect timings.any(timing => {
     left = timing.green(:vehicles(other, :left))
     timing.is_green(:vehicles(heading, :right), left.start)

@@ -1,8 +1,6 @@
 import random
 import ./reader
-import ./samples
-import ./timetable { Timetable }
-import ./traffic
+import ./samples { plain_delays }
 
 const harbor: [u8] = embed "../examples/harbor.txt"
 
@@ -12,8 +10,7 @@ test "plans keep their order across batches, and a batch needn't be full" {
   plans =
     List.filled_by(2 * width + 1, i => samples.simple_plan(avenue, 40 + i, [(0, 25), (i, 25)]))
   found = trials.delays(plans.map(plan => plan.pack()))
-  expect found
-    == plans.map(plan => traffic.run(trials.road, Timetable.of(plan), (_, _) => {}).delay())
+  expect found == plain_delays(trials.road, plans)
   expect Set.of(found).size > width
   expect trials.delays([]).is_empty()
 }
@@ -25,5 +22,5 @@ test "each plan of a full batch gets its own delay at the height of a real peak"
   road.narrow(7 * 3600 + 50 * 60, 8 * 3600 + 10 * 60)
   plans = samples.similar_plans(edit rng, avenue, width)
   expect Trials.new(avenue, road).delays(plans.map(plan => plan.pack()))
-    == plans.map(plan => traffic.run(road, Timetable.of(plan), (_, _) => {}).delay())
+    == plain_delays(road, plans)
 }
