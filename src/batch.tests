@@ -12,7 +12,7 @@ fn lane_delays(road: Road, plans: [Plan]) -> List<Int> {
 test "each lane gets the delay of a plain run" (seed: u32) {
   set_time_limit(120s)
   var rng = random.new(seed)
-  avenue = samples.random_avenue(edit rng)
+  avenue = samples.quick_jam_avenue(edit rng)
   road = Road.of(avenue)
   plans = List.filled_by(3, _ => samples.random_plan(edit rng, avenue))
   expect lane_delays(road, plans) == plain_delays(road, plans)
@@ -21,7 +21,7 @@ test "each lane gets the delay of a plain run" (seed: u32) {
 test "each lane gets the delay of a plain run, as queues come and go" (seed: u32) {
   set_time_limit(120s)
   var rng = random.new(seed)
-  avenue = samples.random_peak(edit rng)
+  avenue = samples.surging_avenue(edit rng)
   road = Road.of(avenue)
   plans = List.filled_by(1 + rng.below(3), _ => samples.random_plan(edit rng, avenue))
   expect lane_delays(road, plans) == plain_delays(road, plans)
@@ -30,7 +30,7 @@ test "each lane gets the delay of a plain run, as queues come and go" (seed: u32
 test "every lane of a full batch gets the delay of a plain run" (seed: u32, are_similar: Bool) {
   set_time_limit(120s)
   var rng = random.new(seed)
-  avenue = samples.uneven_avenue(edit rng)
+  avenue = samples.wide_ranging_avenue(edit rng)
   road = Road.of(avenue)
   plans = if are_similar {
     samples.similar_plans(edit rng, avenue, width)
@@ -45,7 +45,7 @@ test "every lane of a full batch gets the delay of a plain run" (seed: u32, are_
 test "a plan's delay doesn't depend on its lane or its company" (seed: u32) {
   set_time_limit(120s)
   var rng = random.new(seed)
-  avenue = samples.uneven_avenue(edit rng)
+  avenue = samples.wide_ranging_avenue(edit rng)
   road = Road.of(avenue)
   plans = samples.similar_plans(edit rng, avenue, 1) + [samples.random_plan(edit rng, avenue)]
   expected = plain_delays(road, plans)

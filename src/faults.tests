@@ -50,7 +50,7 @@ test "a green for a movement with no share conflicts like any other" {
 
 test "the search's timings have no faults" (seed: u32) {
   var rng = random.new(seed)
-  plan = samples.random_plan(edit rng, samples.uneven_avenue(edit rng))
+  plan = samples.random_plan(edit rng, samples.wide_ranging_avenue(edit rng))
   for timing in plan.timings { expect find(Greens.of(timing)).is_empty() }
 }
 

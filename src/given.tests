@@ -132,7 +132,7 @@ fn real_greens(timetable: Timetable) -> List<Green?> {
 }
 
 test "printed timings read back as they were, whatever the names" (seed: u32, name: Text) {
-  var rng = random.new(seed), avenue = samples.uneven_avenue(edit rng)
+  var rng = random.new(seed), avenue = samples.wide_ranging_avenue(edit rng)
   names = [name, "TIMINGS", "A eastbound 0-5 -", "Bell\u{7}", "\u{200e}", "a \u{200f} \u{202e}b"]
   for edit site in avenue.intersections {
     site.name = names[rng.below(names.size)].words().list().join(" ")
@@ -210,7 +210,7 @@ test "a file is refused in the same way on any cycle, even one that would make i
 
 test "safe timings are never refused on a longer cycle" (seed: u32) {
   var rng = random.new(seed)
-  avenue = samples.uneven_avenue(edit rng)
+  avenue = samples.wide_ranging_avenue(edit rng)
   timetable = Timetable.of(samples.random_plan(edit rng, avenue))
   text = report.timings(avenue, timetable)
   for more in [0, 1, rng.below(max_cycle)] {

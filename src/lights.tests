@@ -3,7 +3,7 @@ import ./samples
 
 test "a span's bits are the seconds in which the timing is green" (seed: u32) {
   var rng = random.new(seed)
-  avenue = samples.random_avenue(edit rng)
+  avenue = samples.quick_jam_avenue(edit rng)
   plans = List.filled_by(3, _ => samples.random_plan(edit rng, avenue))
   road = Road.of(avenue)
   schedule = Schedule.of(road, plans.size, lane => plans[lane])

@@ -129,8 +129,8 @@ fn random_run(sketch: Sketch, seed: u32) -> (Road, List<List<Sighting>>) {
   var rng = random.new(seed)
   (avenue, plan) = match sketch {
     :any_avenue => {
-      uneven = samples.uneven_avenue(edit rng)
-      (uneven, samples.similar_plans(edit rng, uneven, 1)[0])
+      drawn = samples.wide_ranging_avenue(edit rng)
+      (drawn, samples.similar_plans(edit rng, drawn, 1)[0])
     }
     :bottleneck => random_bottleneck(edit rng)
   }

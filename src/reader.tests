@@ -51,7 +51,7 @@ test "every part of a description is read" {
 
 test "each number is read into its own intersection and approach" (seed: u32) {
   var rng = random.new(seed)
-  written = samples.uneven_avenue(edit rng)
+  written = samples.wide_ranging_avenue(edit rng)
   expect read_avenue(samples.description(written)) == written
 }
 

@@ -22,7 +22,7 @@ test "a green is shown on the shared clock, and may run past the cycle's end" {
 
 test "the printed greens are the seconds in which the lights are green" (seed: u32) {
   var rng = random.new(seed)
-  plan = samples.random_plan(edit rng, samples.random_avenue(edit rng))
+  plan = samples.random_plan(edit rng, samples.quick_jam_avenue(edit rng))
   for signal in compass.signals {
     (before, after) = green_text(Greens.of(plan.timings[0]), signal).cut(' ').0.cut('-')
     start = before.to_int() else 0  // A dash alone means that it's never green.

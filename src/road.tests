@@ -55,7 +55,7 @@ test "the widest road fits in a cell at every speed" {
 
 test "every cell belongs to exactly one approach" (seed: u32) {
   var rng = random.new(seed), next = 0
-  road = Road.of(samples.random_avenue(edit rng))
+  road = Road.of(samples.quick_jam_avenue(edit rng))
   for way in road.ways {
     expect way.trunk.first == next and way.fork == way.trunk.last + 1
     next = way.fork + 3

@@ -213,8 +213,9 @@ pub fn straight_pair(block: Int, hourly: Int, until: Str) -> Avenue {
     """)
 }
 
-// A few minutes on a short avenue. It favors extremes, so that many of its blocks jam.
-pub fn random_avenue(edit rng: random.Rng) -> Avenue {
+// Three minutes on a short avenue that favors extremes, so that many of its blocks jam. It's the
+// cheapest of the three random avenues to run, so choose it unless a test needs one of the others.
+pub fn quick_jam_avenue(edit rng: random.Rng) -> Avenue {
   speed = pick(edit rng, [20, 45, 50, 120])
   count = 1 + rng.below(3)
   var text = "speed {speed}\nsaturation {pick(edit rng, [600, 1800, 2400])}\n"
@@ -231,14 +232,14 @@ pub fn random_avenue(edit rng: random.Rng) -> Avenue {
         :northbound | :southbound => true
       }
 
-      text += "{heading.name} {random_approach(edit rng, speed, is_entrance)}\n"
+      text += "{heading.name} {quick_jam_approach(edit rng, speed, is_entrance)}\n"
     }
   }
 
   reader.read_avenue(text)
 }
 
-fn random_approach(edit rng: random.Rng, speed: Int, is_entrance: Bool) -> Text {
+fn quick_jam_approach(edit rng: random.Rng, speed: Int, is_entrance: Bool) -> Text {
   if is_entrance and rng.below(6) == 0 { return "none" }
   left = pick(edit rng, [0, 1, 10, 33, 100])
   right = pick(edit rng, [0, (100 - left) / 5, 100 - left])
@@ -249,8 +250,9 @@ fn random_approach(edit rng: random.Rng, speed: Int, is_entrance: Bool) -> Text 
   "{options} arrivals {pick(edit rng, rates)} {pick(edit rng, rates)}"
 }
 
-// A quarter of an hour of ordinary traffic with surges and lulls, so that queues come and go.
-pub fn random_peak(edit rng: random.Rng) -> Avenue {
+// A quarter of an hour of ordinary traffic with surges and lulls. Choose it when queues have to
+// form and then clear again.
+pub fn surging_avenue(edit rng: random.Rng) -> Avenue {
   count = 2 + rng.below(2)
   var text = "speed {pick(edit rng, [26, 36, 50, 70])}\nlanes {1 + rng.below(3)}\n"
   text += "clearance 1\nmin-green 2\ncycle 10 {pick(edit rng, [30, 50, 90, 300])}\n"
@@ -276,9 +278,9 @@ pub fn random_peak(edit rng: random.Rng) -> Avenue {
   reader.read_avenue(text)
 }
 
-// Up to a quarter of an hour on an avenue whose numbers aren't round, so that it finds the edges of
-// the rounding and of each limit.
-pub fn uneven_avenue(edit rng: random.Rng) -> Avenue {
+// Up to a quarter of an hour on an avenue whose numbers come from wide ranges, and aren't round.
+// Choose it to find the edges of the rounding and of each limit.
+pub fn wide_ranging_avenue(edit rng: random.Rng) -> Avenue {
   settings = Settings {
     speed: mostly_low(edit rng, 20, 120),
     saturation: rng.between(600, 2400),
@@ -295,7 +297,7 @@ pub fn uneven_avenue(edit rng: random.Rng) -> Avenue {
       name: "Number {i}",
       to_cross_avenue: mostly_low(edit rng, 1, 30),
       to_cross_street: mostly_low(edit rng, 1, 20),
-      approaches: Heading.all.map(heading => uneven_approach(edit rng, result, i, heading)),
+      approaches: Heading.all.map(heading => wide_ranging_approach(edit rng, result, i, heading)),
     })
   }
 
@@ -303,15 +305,20 @@ pub fn uneven_avenue(edit rng: random.Rng) -> Avenue {
   result
 }
 
-fn uneven_approach(edit rng: random.Rng, so_far: Avenue, i: Size, heading: Heading) -> Approach {
+fn wide_ranging_approach(
+  edit rng: random.Rng,
+  so_far: Avenue,
+  i: Size,
+  heading: Heading,
+) -> Approach {
   block = so_far.block_behind(i, heading)
   periods = if block is none { so_far.times.size - 1 } else { 0 }
   if block is none and rng.below(8) == 0 {
     return Approach { lanes: 1, bay_meters: 40, shares: [0; 3], arrivals: List.filled(periods, 0) }
   }
 
-  left = uneven_share(edit rng, 100)
-  right = uneven_share(edit rng, 100 - left)
+  left = wide_ranging_share(edit rng, 100)
+  right = wide_ranging_share(edit rng, 100 - left)
   lanes = mostly_low(edit rng, 1, min(360 / so_far.settings.speed, 8))
   percent_full = mostly_low(edit rng, 1, if heading.is_on_avenue() { 200 } else { 100 })
   most = lanes * so_far.settings.saturation * percent_full / 100
@@ -323,7 +330,7 @@ fn uneven_approach(edit rng: random.Rng, so_far: Avenue, i: Size, heading: Headi
   }
 }
 
-fn uneven_share(edit rng: random.Rng, most: Int) -> Int {
+fn wide_ranging_share(edit rng: random.Rng, most: Int) -> Int {
   if rng.below(5) == 0 { 0 } else { mostly_low(edit rng, 0, most) }
 }
 

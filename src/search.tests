@@ -22,7 +22,7 @@ test "the search gives the only traffic all the green that it can, and a green w
 test "every survivor is a plan for this avenue, and the best has its true delay" (seed: u32) {
   set_time_limit(120s)
   var rng = random.new(seed)
-  avenue = samples.random_avenue(edit rng)
+  avenue = samples.quick_jam_avenue(edit rng)
   search = finished(avenue, Effort { rounds: 2, plans_per_round: 20, seed })
   for scored in search.survivors {
     plan = scored.plan.unpack(search.trials.needs)
@@ -63,7 +63,7 @@ fn plain_distance(a: Plan, b: Plan) -> Int {
 
 test "a packed plan comes back the same, and is as far from another" (seed: u32) {
   var rng = random.new(seed)
-  avenue = samples.random_avenue(edit rng)
+  avenue = samples.quick_jam_avenue(edit rng)
   a = samples.random_plan(edit rng, avenue)
   b = samples.random_plan(edit rng, avenue)
   expect a.pack().unpack(avenue.all_needs()) == a

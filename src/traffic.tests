@@ -96,7 +96,7 @@ test "a left-turn bay that overflows blocks the traffic going straight" {
 
 test "no cell is overfilled, and nothing crosses on red" (seed: u32) {
   var rng = random.new(seed)
-  avenue = samples.random_avenue(edit rng)
+  avenue = samples.quick_jam_avenue(edit rng)
   road = Road.of(avenue)
   plan = samples.random_plan(edit rng, avenue)
   var previous = Traffic.empty(road)

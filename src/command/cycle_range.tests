@@ -91,7 +91,7 @@ test "a range that has its longest first is a mistake, even with --timings" with
 test "the cycle range makes no difference to given timings" (seed: u32) with scenarios {
   set_time_limit(120s)
   var rng = random.new(seed)
-  avenue = samples.random_avenue(edit rng)
+  avenue = samples.quick_jam_avenue(edit rng)
   timetable = Timetable.of(samples.random_plan(edit rng, avenue))
   longest = rng.between(1, avenue.first_cycle_to_try() + 10)
   options = "--timings a{each("", " --cycle 600", " --before a")}"
@@ -105,7 +105,7 @@ test "the cycle that a refused search asks for is the least that it accepts" (se
     with scenarios {
   set_time_limit(120s)
   var rng = random.new(seed)
-  avenue = samples.random_avenue(edit rng)
+  avenue = samples.quick_jam_avenue(edit rng)
   options = "--rounds 2 --plans 3"
   with_files([], () => {
     message = run_in_range(avenue, 1, 1, options).stderr

@@ -38,7 +38,7 @@ test "timings are run with the avenue's own settings, and a full bay backs up it
 test "any report reads back to the same figures and chart" (seed: u32) with scenarios {
   set_time_limit(120s)
   var rng = random.new(seed)
-  described = samples.description(samples.random_avenue(edit rng))
+  described = samples.description(samples.quick_jam_avenue(edit rng))
   with_files([("avenue.txt", described)], () => {
     found = run_command("avenue.txt --from 8:01 --rounds 1 --plans 2 -q").stdout
     again = run_command("avenue.txt --from 8:01 --timings -", input: found).stdout
