@@ -6,8 +6,8 @@ import ./timing { Choice, Cycle, LeftTurn, Needs, Timing }
 pub type Plan { pub readonly cycle: Cycle, pub readonly timings: List<Timing> }
   claim every timing in @timings { timing.cycle == @cycle }
 
-// Whether each intersection has a timing that was made for it. What timing.stet proves then holds
-// for the office's own crossing times, clearance and minimum green.
+// Whether each intersection has a timing that was made for it. What timing.stet and greens.stet
+// prove then holds for the office's own crossing times, clearance and minimum green.
 pub spec fn Plan.is_for(self, avenue: Avenue) -> Bool {
   @timings.size == avenue.intersections.size
     and every i, timing in @timings { avenue.asks_for(i, timing.needs) }

@@ -299,21 +299,6 @@ spec fn take_turns(first: Green, second: Green, clearance: Int, cycle: Int) -> B
     and second.start + second.seconds + clearance <= first.start + cycle
 }
 
-// Each crosswalk stays green for as long as it takes to cross, in every cycle.
-pub proof fn walkers_get_their_time(timing: Timing, side: Side, cycles: u32, step: Size) {
-  require step
-    < if side is :east | :west {
-      timing.needs.to_cross_avenue
-    } else {
-      timing.needs.to_cross_street
-    }
-
-  claim timing.is_green(
-    :walkers(side),
-    cycles * timing.cycle + timing.green(:walkers(side)).start + step,
-  )
-}
-
 // A choice that's already safe is left as it is.
 pub proof fn nearest_keeps_a_timing(timing: Timing) {
   claim Timing.nearest(timing.needs, timing.cycle, timing.choice) == timing
@@ -321,12 +306,6 @@ pub proof fn nearest_keeps_a_timing(timing: Timing) {
 
 // A search that's refused couldn't have made a plan in the range.
 pub proof fn none_is_shorter(timing: Timing) { claim timing.needs.tightest_cycle() <= timing.cycle }
-
-// Nobody is left at a light that never changes.
-pub proof fn drivers_get_a_green(timing: Timing, heading: Heading, turn: Turn) {
-  require timing.needs.uses(heading, turn)
-  claim timing.green(:vehicles(heading, turn)).seconds >= timing.needs.min_green
-}
 
 spec fn may_drive(timing: Timing, heading: Heading, turn: Turn, second: Size) -> Bool {
   opaque
