@@ -1,10 +1,10 @@
 import random
 import ./samples
-import ./timing { Choice, Green, LeftTurn, Needs, Timing }
+import ./timing { Choice, Green, LeftTurn, Needs, Timing, never_green }
 
 // Only eastbound through has a share. It's green from 0 to 20, and everyone walks from 24 to 36.
 fn corner(changes: [(Signal, Int, Int)]) -> List<Text> {
-  var is_used = [[false; 3]; 4], by_signal = [Green { start: 0, seconds: 0 }; signal_count]
+  var is_used = [[false; 3]; 4], by_signal = [never_green; signal_count]
   is_used[0][1] = true
   by_signal[1] = Green { start: 0, seconds: 20 }
   for row in 0..4 { by_signal[4 * row + 3] = Green { start: 24, seconds: 12 } }

@@ -8,7 +8,7 @@ import ./greens { Greens, is_within }
 import ./reader { Mistake }
 import ./scaling
 import ./timetable { Timetable }
-import ./timing { Cycle, Green, max_cycle }
+import ./timing { Cycle, Green, max_cycle, never_green }
 
 const digits = ascii_set("0123456789")
 const letters = ascii_set_where(c => c is 'a'..='z')
@@ -154,7 +154,7 @@ fn eat_words(edit rest: Scanner, phrase: Str) -> Bool {
 
 // Reads an intersection's four rows.
 fn read_site(lines: [Str], first: Size, name: Str, cycle: Cycle) -> [Green; signal_count] {
-  var by_signal = [Green { start: 0, seconds: 0 }; signal_count]
+  var by_signal = [never_green; signal_count]
   for row, heading in Heading.all {
     at = first + row
     label = if heading is :eastbound { "{name} eastbound" } else { "{heading.name}" }
@@ -200,7 +200,7 @@ type BadGreen { message: Text }
 
 fn read_green(edit rest: Scanner, cycle: Cycle) -> Green {
   malformed = BadGreen { message: "write `-`, `START-END` or `START-END (LENGTH)`" }
-  var green = Green { start: 0, seconds: 0 }
+  var green = never_green
   if not rest.eat_token("-") {
     start = read_number(edit rest) else fail malformed
     if not rest.eat_token("-") { fail malformed }

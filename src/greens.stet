@@ -1,7 +1,7 @@
 // The greens at one intersection, as a report shows them. Unlike a Timing, they may be in any
 // order, and they may be unsafe.
 import ./compass { Heading, Side, Signal, Turn, conflicts, signal_count }
-import ./timing { Cycle, Green, Needs, Timing }
+import ./timing { Cycle, Green, Needs, Timing, never_green }
 
 pub fn is_in_cycle(green: Green, cycle: Cycle) -> Bool {
   0 <= green.start < cycle and 0 <= green.seconds <= cycle
@@ -30,7 +30,7 @@ pub fn Greens.new(needs: Needs, cycle: Cycle, by_signal: [Green; signal_count]) 
 pub fn Greens.of(timing: Timing) -> Greens {
   claim result.shows(timing)
 
-  var by_signal = [Green { start: 0, seconds: 0 }; signal_count]
+  var by_signal = [never_green; signal_count]
   for i in 0..signal_count { by_signal[i] = timing.green(compass.signals[i]) }
 
   Greens { needs: timing.needs, cycle: timing.cycle, by_signal }

@@ -4,7 +4,7 @@ import ./avenue { Avenue }
 import ./compass { Heading, Turn }
 import ./plan { Plan }
 import ./road { Road, way_index }
-import ./timing { Choice, Cycle, LeftTurn }
+import ./timing { Choice, Cycle, no_slot }
 
 pub type Wave = eastward | westward | all_together
 
@@ -61,7 +61,7 @@ pub fn first_guess(avenue: Avenue, road: Road, loads: Loads, cycle: Cycle, wave:
     if i > 0 { travel += road.ways[way_index(i, :eastbound)].length() }
     on_avenue = loads.of_half(i, :eastbound)
     total = on_avenue + loads.of_half(i, :northbound)
-    var lefts = [LeftTurn { seconds: 0, goes_last: false }; 4]
+    var lefts = [no_slot; 4]
     for heading in Heading.all {
       lefts[Int(heading)].seconds = portion(cycle, loads.at(i, heading, :left), total)
     }

@@ -1,7 +1,7 @@
 // A timing for each intersection, from west to east. They share a cycle, so they stay in step.
 import ./avenue { Avenue }
 import ./compass { Heading, Signal }
-import ./timing { Choice, Cycle, LeftTurn, Needs, Timing }
+import ./timing { Choice, Cycle, LeftTurn, Needs, Timing, no_slot }
 
 pub type Plan { pub readonly cycle: Cycle, pub readonly timings: List<Timing> }
   claim every timing in @timings { timing.cycle == @cycle }
@@ -89,7 +89,7 @@ pub fn PackedPlan.wishes(self) -> List<Choice> {
   claim every i, packed in @choices { stands_for(packed, result[i]) }
 
   @choices.map(choice => {
-    var lefts = [LeftTurn { seconds: 0, goes_last: false }; 4]
+    var lefts = [no_slot; 4]
     for heading, edit left in lefts {
       left = LeftTurn {
         seconds: choice.left_seconds[heading],

@@ -7,7 +7,7 @@ import ./plan { Plan }
 import ./reader
 import ./road { Road }
 import ./timetable { Timetable }
-import ./timing { Choice, Cycle, LeftTurn, max_cycle }
+import ./timing { Choice, Cycle, LeftTurn, max_cycle, no_slot }
 import ./traffic
 
 pub const mill_and_oak = """
@@ -400,7 +400,7 @@ pub fn random_plan(edit rng: random.Rng, avenue: Avenue) -> Plan {
 
 // A left turn's seconds are often 0 or less, so that spare slots are both kept and closed.
 pub fn random_wish(edit rng: random.Rng, cycle: Cycle, longest_left: Int) -> Choice {
-  var lefts = [LeftTurn { seconds: 0, goes_last: false }; 4]
+  var lefts = [no_slot; 4]
   for edit left in lefts {
     left = LeftTurn { seconds: rng.between(-10, longest_left), goes_last: rng.chance(0.5) }
   }
@@ -410,7 +410,7 @@ pub fn random_wish(edit rng: random.Rng, cycle: Cycle, longest_left: Int) -> Cho
 
 // A plan for an avenue without left turns, from each intersection's offset and avenue half.
 pub fn simple_plan(avenue: Avenue, cycle: Int, timings: [(Int, Int)]) -> Plan {
-  lefts = [LeftTurn { seconds: 0, goes_last: false }; 4]
+  lefts = [no_slot; 4]
   wishes = timings.map(((offset, avenue_half)) => Choice { offset, avenue_half, lefts })
   Plan.nearest(avenue.all_needs(), cycle, wishes)
 }

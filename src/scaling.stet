@@ -2,7 +2,7 @@
 import ./compass { Signal, signal_count, signals }
 import ./greens { Greens, is_in_cycle }
 import ./road { rounded_ratio }
-import ./timing { Cycle, Green }
+import ./timing { Cycle, Green, never_green }
 
 // The nearest second, with halves going up.
 spec fn nearest(second: Int, from: Cycle, to: Cycle) -> Int {
@@ -29,7 +29,7 @@ pub spec fn is_scaled(was: Greens, now: Greens) -> Bool {
 pub fn scale(greens: Greens, cycle: Cycle) -> Greens {
   claim result.cycle == cycle and is_scaled(greens, result)
 
-  var by_signal = [Green { start: 0, seconds: 0 }; signal_count]
+  var by_signal = [never_green; signal_count]
   for i in 0..signal_count {
     invariant every done in 0..i {
       comes_to(greens.green(signals[done]), greens.cycle, by_signal[done], cycle)

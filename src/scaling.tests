@@ -31,7 +31,7 @@ test "ends that meet are the whole cycle or no time, by how long the green was" 
 }
 
 test "a dash stays a dash" (from: Cycle, to: Cycle) {
-  expect scale_green(Green { start: 0, seconds: 0 }, from, to).seconds == 0
+  expect scale_green(never_green, from, to).seconds == 0
 }
 
 // The office's rule, worked out as it would be by hand.

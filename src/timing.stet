@@ -122,6 +122,8 @@ fn Needs.longest_slot(self, slots: Slots, heading: Heading, half: Int) -> Int {
 // The length of a left turn's slot, and whether it comes after the oncoming traffic.
 pub data LeftTurn { seconds: Int, goes_last: Bool }
 
+pub const no_slot = LeftTurn { seconds: 0, goes_last: false }
+
 fn LeftTurn.has_slot(self) -> Bool { @seconds > 0 }
 
 // What the search may vary. `offset` is when the avenue's half starts, on the clock that all the
@@ -184,7 +186,7 @@ pub fn Timing.nearest(needs: Needs, cycle: Cycle, wish: Choice) -> Timing {
 }
 
 fn nearest_left(needs: Needs, slots: Slots, wish: Choice, heading: Heading, half: Int) -> LeftTurn {
-  if not slots.has(heading) { return LeftTurn { seconds: 0, goes_last: false } }
+  if not slots.has(heading) { return no_slot }
   left = wish.lefts[Int(heading)]
   LeftTurn {
     ..left,
@@ -195,7 +197,7 @@ fn nearest_left(needs: Needs, slots: Slots, wish: Choice, heading: Heading, half
 // A green that comes once in each cycle. It may run on past the cycle's end, into the next.
 pub data Green { start: Int, seconds: Int }
 
-const never_green = Green { start: 0, seconds: 0 }
+pub const never_green = Green { start: 0, seconds: 0 }
 
 pub fn Green.end(self, cycle: Cycle) -> Int { (@start + @seconds - 1) % cycle + 1 }
 
