@@ -2,9 +2,8 @@
 import unicode
 import ./avenue { Avenue, time_text }
 import ./compass { Heading }
-import ./road {
-  Road, Shape, Stretch, Way, parts_per_vehicle, rounded_ratio, vehicle_millimeters, way_index,
-}
+import ./ratios { rounded_ratio }
+import ./road { Road, Shape, Stretch, Way, parts_per_vehicle, vehicle_millimeters, way_index }
 import ./traffic { Traffic }
 
 const max_columns = 60

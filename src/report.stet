@@ -4,7 +4,8 @@ import ./avenue { Avenue, time_text }
 import ./compass { Heading, Side, Signal, Turn }
 import ./greens { Greens, is_within }
 import ./queues { Survey }
-import ./road { Road, Way, parts_per_vehicle, rounded_ratio }
+import ./ratios { rounded_ratio }
+import ./road { Road, Way, parts_per_vehicle }
 import ./run { Run }
 import ./timetable { Timetable }
 import ./timing { Cycle }

@@ -8,6 +8,7 @@
 //           trunk               [ ][ ][ ]|  right
 import ./avenue { Avenue, Lanes, PerHour, Saturation, TimeOfDay }
 import ./compass { Heading, Turn }
+import ./ratios { rounded_ratio }
 import ./traffic
 
 // Traffic is counted in parts of a vehicle. At this size, one vehicle an hour is exactly one part a
@@ -332,5 +333,3 @@ fn next_way(intersections: Size, from: Size, heading: Heading) -> Size? {
 fn share(part: Int, whole: Int) -> Share {
   if part == 0 { 0 } else { u16(rounded_ratio(part * whole_share, whole)) }
 }
-
-pub fn rounded_ratio(a: Int, b: Int) -> Int { (a + b / 2) / b }

@@ -1,7 +1,7 @@
 // Stretches or shrinks greens to another cycle. What comes out may be unsafe.
 import ./compass { Signal, signal_count, signals }
 import ./greens { Greens, is_in_cycle }
-import ./road { rounded_ratio }
+import ./ratios { rounded_ratio }
 import ./timing { Cycle, Green, never_green }
 
 // The nearest second, with halves going up.

@@ -4,7 +4,8 @@ import random
 import ./avenue { Avenue }
 import ./guess { Wave }
 import ./plan { PackedPlan, Plan, shorter_way }
-import ./road { Road, rounded_ratio }
+import ./ratios { rounded_ratio }
+import ./road { Road }
 import ./timing { Choice, Cycle }
 import ./trials { Trials }
 
