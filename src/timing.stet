@@ -17,7 +17,6 @@
 //
 // Every left turn that somebody makes has a slot. One that nobody makes may have a *spare* slot, in
 // which its own light stays red. That lets the right turn go with the other road's other left turn.
-import arrays
 import ./compass { Heading, Side, Signal, Turn }
 
 pub const max_cycle = 600
@@ -131,7 +130,8 @@ fn LeftTurn.has_slot(self) -> Bool { @seconds > 0 }
 pub data Choice { offset: Int, avenue_half: Int, lefts: [LeftTurn; 4] }
 
 fn Choice.slots(self) -> Slots {
-  Slots { by_heading: arrays.map(@lefts, left => left.has_slot()) }
+  [east, west, north, south] = @lefts
+  Slots { by_heading: [east.has_slot(), west.has_slot(), north.has_slot(), south.has_slot()] }
 }
 
 fn Choice.half(self, cycle: Cycle, heading: Heading) -> Int {
