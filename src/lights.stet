@@ -173,6 +173,11 @@ pub proof fn bits_follow_the_timing(
   require light.shows(k, timing.green(signal)), phase.cycle[k] == timing.cycle
   require phase.is_at(now), second < phase.longest_span
   claim (light.greens(phase)[k] & bit_of(second)[k] != 0) == timing.is_green(signal, now + second)
+
+  // The phase is a whole number of cycles behind the clock.
+  start = timing.green(signal).start
+  prove (Int(phase.now[k]) + second - start).floor_mod(timing.cycle)
+    == (Int(now) + second - start).floor_mod(timing.cycle)
 }
 
 // Returns a bit for each second of the span that starts now, which is set if the light is green.
